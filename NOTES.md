@@ -1,0 +1,17 @@
+# Notes
+
+## Open questions about the spec
+SPEC.md is a short brief, so the instruction set and the formats are ours. These choices are the ones that the owner may want to change.
+
+- **What do more steps do once a program has ended?** The processor idles, and counts those steps in one register, `idle`. Going the other way spends them first. If they were dropped, 1,000 steps forward and 1,000 back could pass the place where the run began.
+- **Does a run go on after a jump that isn't cancelled?** No. It stops there, with the jump still in the register, so that the student can see the state and run back from it.
+- **Is zeroed scratch enough to be called clean?** No. The run also has to reach the end of the program (the start, if it runs backward), and the program must have no mismatched branch pair.
+- **Is "scratch storage" more than registers?** We take it to be. There's a data memory, and a program may declare one block of it as scratch.
+
+## Rules that must always hold
+1. Running forward and then backward by the same number of steps restores every bit, and so does the other order. It doesn't matter where the run began, or whether it met the program's end or a mismatched branch.
+2. An instruction that would destroy information is refused, before anything runs. One that wouldn't is accepted.
+3. A run is called clean only if all its declared scratch is zero at the end, and each scratch cell that isn't zero is named.
+4. A jump that its partner doesn't cancel is always reported, and that run is never called clean.
+5. A longer run takes no more memory, because no history is kept.
+6. The state that a run prints is the whole state, so another run can carry on from it in either direction.
