@@ -1,0 +1,68 @@
+// The instruction set. An Instruction can only be one that has an inverse.
+
+pub const register_count = 16
+
+pub type Register = u8 where it < register_count
+
+// Which of an instruction's fields it uses, and what for.
+pub table Form | uses_a: Bool | uses_b: Bool | uses_constant: Bool | is_branch: Bool {
+  registers    | true         | true         | false               | false
+  constant     | true         | false        | true                | false
+  memory       | true         | true         | false               | false
+  branch       | false        | false        | true                | true
+  branch_one   | true         | false        | true                | true
+  branch_two   | true         | true         | true                | true
+}
+
+// Arithmetic wraps at 32 bits, and comparisons are unsigned. `byte` is how a program spells it.
+pub table Opcode | byte: u8 | form: Form {
+  add            | 0x01     | :registers  // a += b
+  sub            | 0x02     | :registers  // a -= b
+  xor            | 0x03     | :registers  // a ^= b
+  rol            | 0x04     | :registers  // rotate a left by b
+  ror            | 0x05     | :registers  // rotate a right by b
+  swap           | 0x06     | :registers  // swap a with b
+  exch           | 0x07     | :memory     // swap a with the word of memory that b points to
+  addi           | 0x11     | :constant   // These five take the constant in place of b.
+  subi           | 0x12     | :constant
+  xori           | 0x13     | :constant
+  roli           | 0x14     | :constant
+  rori           | 0x15     | :constant
+  bra            | 0x20     | :branch      // always add the constant to the jump register
+  bz             | 0x21     | :branch_one  // if a == 0
+  bnz            | 0x22     | :branch_one  // if a != 0
+  beq            | 0x23     | :branch_two  // if a == b
+  bne            | 0x24     | :branch_two  // if a != b
+  blt            | 0x25     | :branch_two  // if a < b
+  bge            | 0x26     | :branch_two  // if a >= b
+}
+
+pub data Instruction { opcode: Opcode, a: Register = 0, b: Register = 0, constant: u32 = 0 }
+  where not destroys_information(opcode, a, b)
+
+// An instruction that changes a is undone with the help of b, so b has to survive it. Swapping a
+// register with itself changes nothing, and a branch only reads its registers.
+pub fn destroys_information(opcode: Opcode, a: Register, b: Register) -> Bool {
+  a == b and opcode is :add | :sub | :xor | :rol | :ror | :exch
+}
+
+// Returns the instruction that undoes this one's change to the registers and memory.
+pub inline fn Instruction.inverse(self) -> Instruction {
+  opcode: Opcode = match @opcode {
+    :add => :sub
+    :sub => :add
+    :rol => :ror
+    :ror => :rol
+    :addi => :subi
+    :subi => :addi
+    :roli => :rori
+    :rori => :roli
+    :xor | :xori | :swap | :exch => @opcode
+    :bra | :bz | :bnz | :beq | :bne | :blt | :bge => @opcode
+  }
+
+  Instruction { ..self, opcode }
+}
+
+// How far a branch jumps, in instructions.
+pub fn Instruction.distance(self) -> i32 { i32.wrap(@constant) }
