@@ -1,0 +1,108 @@
+// The processor: its whole state, and how that moves forward and backward.
+//
+// A step executes the instruction at `pc`, and then moves `pc` on by the jump register, or by 1 if
+// that's 0. A branch doesn't set `pc`, which would erase where it came from. It adds its distance
+// to the jump register, and the branch that it lands on has to bring that back to 0.
+//
+// The processor is blocked at either end of the program, and at a jump that isn't cancelled. It
+// counts the steps that it spends there in `idle`, so that those can be undone too.
+import ./instructions { Instruction }
+import ./storage { Storage }
+
+pub table Direction | sign: Int | opposite: Direction {
+  forward           | 1         | :backward
+  backward          | -1        | :forward
+}
+
+pub const max_steps = Int.max_value()
+
+pub type Steps = Int where it >= 0
+pub type Idle = Int where it >= -max_steps
+
+// A branch's distance is an i32, which a step backward subtracts.
+pub type Jump = Int where -(1 << 31) <= it <= 1 << 31
+
+// A jump can leave the program, which has at most 2^56 instructions, but it gets no further.
+pub type Address = Int where -(1 << 57) <= it <= 1 << 57
+
+pub data Machine {
+  storage: Storage,
+  pc: Address = 0,
+  jump: Jump = 0,
+  idle: Idle = 0,  // This is negative if the idle steps were backward.
+}
+
+pub type IdleOverflow {}
+
+// Returns a machine that's all zeros, where a run in this direction begins.
+pub fn Machine.new(code: [Instruction], direction: Direction) -> Machine {
+  Machine { storage: Storage.new(), pc: if direction == :forward { 0 } else { code.size } }
+}
+
+fn stride(jump: Jump) -> Jump {
+  if jump == 0 { 1 } else { jump }
+}
+
+// The address of the instruction that a step would execute or undo.
+pub fn Machine.next_address(self, direction: Direction) -> Int {
+  if direction == :forward { @pc } else { @pc - stride(@jump) }
+}
+
+pub fn Machine.is_blocked(self, code: [Instruction], direction: Direction) -> Bool {
+  instruction = code.get(@next_address(direction)) else return true
+  @jump != 0 and @jump + direction.sign * @storage.jump_of(instruction) != 0
+}
+
+// A machine only idles where it's blocked. No run leads to any other state, so one can't be undone.
+pub fn Machine.is_consistent(self, code: [Instruction]) -> Bool {
+  @idle == 0 or @is_blocked(code, if @idle > 0 { :forward } else { :backward })
+}
+
+inline fn Machine.step(edit self, code: [Instruction], direction: Direction) {
+  require not @is_blocked(code, direction)
+
+  address = @next_address(direction)
+  instruction = code[address]
+  @jump += direction.sign * @storage.jump_of(instruction)
+  match direction {
+    :forward => {
+      @storage.apply(instruction)
+      @pc = address + stride(@jump)
+    }
+    :backward => {
+      @storage.apply(instruction.inverse())
+      @pc = address
+    }
+  }
+}
+
+// Takes steps until the machine is blocked or has taken `limit` of them, and returns how many.
+fn Machine.execute(edit self, code: [Instruction], direction: Direction, limit: Steps) -> Steps {
+  var taken: Steps = 0
+  while taken < limit and not @is_blocked(code, direction) {
+    @step(code, direction)
+    taken += 1
+  }
+
+  taken
+}
+
+// Like `execute`, but first it undoes the steps that were spent idling in the other direction.
+pub fn Machine.advance(
+  edit self,
+  code: [Instruction],
+  direction: Direction,
+  limit: Steps,
+) -> Steps {
+  undone = (-direction.sign * @idle).clamp(0, limit)
+  @idle += direction.sign * undone
+  undone + @execute(code, direction, limit - undone)
+}
+
+// Takes exactly this many steps, and idles for those that are left if it's blocked.
+pub fn Machine.run(edit self, code: [Instruction], direction: Direction, steps: Steps) {
+  if direction.sign * @idle > max_steps - steps { fail IdleOverflow {} }
+
+  taken = @advance(code, direction, steps)
+  @idle += direction.sign * (steps - taken)
+}
