@@ -1,4 +1,8 @@
+import arrays
+import sim
 import ./instructions { Opcode }
+import ./model { Line, Model }
+import ./samples
 
 fn branch(opcode: Opcode, distance: Int) -> Instruction {
   Instruction { opcode, a: 1, constant: u32.wrap(distance) }
@@ -59,4 +63,53 @@ test "an empty program only idles" {
   machine.run([], :forward, 3)
   machine.run([], :backward, 5)
   expect machine.position() == (0, 0, -2)
+}
+
+fn any_machine(code: [Instruction], direction: Direction) -> Machine {
+  var machine = Machine.new(code, direction)
+  for register in samples.busy_registers {
+    machine.storage.registers[register] = samples.any_word()
+  }
+
+  machine
+}
+
+fn Machine.agrees_with(self, model: Model) -> Bool {
+  var expected = Storage.new()
+  for register, value in model.registers { expected.registers[register] = u32(value) }
+  for address, value in model.memory { expected.memory[address] = u32(value) }
+  @storage == expected and @pc == model.pc and @jump == model.jump
+}
+
+test "in either direction, the machine is where a model that keeps its history was" (_seed: u64) {
+  code = samples.any_code()
+  var machine = any_machine(code, :forward)
+  lines = code.map(it => Line { opcode: it.opcode, a: it.a, b: it.b, constant: it.constant })
+  var model = Model { registers: arrays.map(machine.storage.registers, value => Int(value)) }
+  var history: List<Model> = [model]
+  while history.size <= 300 and model.step(lines) { history.push(model) }
+
+  var time = 0
+  for _ in 0..6 {
+    last = history.size - 1
+    target = if last < 300 { Sim.below(last + 7) - 3 } else { Sim.below(last) }
+    machine.run(code, if target > time { :forward } else { :backward }, (target - time).abs())
+    time = target
+    expect machine.agrees_with(history[time.clamp(0, last)])
+    expect machine.idle == time - time.clamp(0, last)
+  }
+}
+
+test "a run is undone from any state, even one that no run leads to" (
+  direction: Direction,
+  steps: u8,
+) {
+  code = samples.any_code()
+  var machine = any_machine(code, direction)
+  machine.pc = Sim.below(code.size + 1)
+  machine.jump = sim.one_of([0, 0, 0, 2, -2, 3, -3])
+  before = copy machine
+  machine.run(code, direction, steps)
+  machine.run(code, direction.opposite, steps)
+  expect machine == before
 }

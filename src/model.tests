@@ -1,0 +1,60 @@
+// A slow and obvious processor to compare the real one with. It shares no logic with that one, only
+// runs forward, and will run any instruction, even one that destroys information.
+import ./instructions { Opcode }
+
+const word = 1 << 32
+
+pub data Model {
+  registers: [Int; 16] = [0; 16],
+  memory: Map<Int, Int> = Map(),  // This has no zeros in it.
+  pc: Int = 0,
+  jump: Int = 0,
+}
+
+pub data Line { opcode: Opcode, a: Int, b: Int, constant: Int }
+
+fn rotated_left(value: Int, count: Int) -> Int {
+  var bits = value
+  for _ in 0..count.floor_mod(32) { bits = bits * 2 % word + bits * 2 / word }
+  bits
+}
+
+// Returns false, and changes nothing, at the end of the program or at a jump that isn't cancelled.
+pub fn Model.step(edit self, lines: [Line]) -> Bool {
+  line = lines.get(@pc) else return false
+  (a, b, constant) = (@registers[line.a], @registers[line.b], line.constant)
+  is_taken = [
+    (Opcode.bra, true),
+    (Opcode.bz, a == 0),
+    (Opcode.bnz, a != 0),
+    (Opcode.beq, a == b),
+    (Opcode.bne, a != b),
+    (Opcode.blt, a < b),
+    (Opcode.bge, a >= b),
+  ].has((line.opcode, true))
+  distance = if not is_taken { 0 } else if constant < word / 2 { constant } else { constant - word }
+  if @jump != 0 and distance != -@jump { return false }
+
+  new_a = match line.opcode {
+    :add => a + b
+    :addi => a + constant
+    :sub => a - b
+    :subi => a - constant
+    :xor => a ^ b
+    :xori => a ^ constant
+    :rol => rotated_left(a, b)
+    :roli => rotated_left(a, constant)
+    :ror => rotated_left(a, -b)
+    :rori => rotated_left(a, -constant)
+    :swap => b
+    :exch => @memory.swap_remove(b % 65_536) else 0
+    else => a
+  }
+
+  if line.opcode == :swap { @registers[line.b] = a }
+  if line.opcode == :exch and a != 0 { @memory[b % 65_536] = a }
+  @registers[line.a] = new_a.floor_mod(word)
+  @jump += distance
+  @pc += if @jump == 0 { 1 } else { @jump }
+  true
+}
