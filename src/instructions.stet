@@ -66,3 +66,23 @@ pub inline fn Instruction.inverse(self) -> Instruction {
 
 // How far a branch jumps, in instructions.
 pub fn Instruction.distance(self) -> i32 { i32.wrap(@constant) }
+
+// The instruction as it's written in assembly language.
+pub Instruction is Shown {
+  fn text(self) -> Text { spell(@opcode, @a, @b, @constant) }
+}
+
+pub fn spell(opcode: Opcode, a: Register, b: Register, constant: u32) -> Text {
+  distance = i32.wrap(constant)
+  target = if distance < 0 { "{distance}" } else { "+{distance}" }
+  operands = match opcode.form {
+    :registers => "r{a}, r{b}"
+    :constant => "r{a}, {constant}"
+    :memory => "r{a}, [r{b}]"
+    :branch => target
+    :branch_one => "r{a}, {target}"
+    :branch_two => "r{a}, r{b}, {target}"
+  }
+
+  "{opcode.name} {operands}"
+}
