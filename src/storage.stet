@@ -1,5 +1,5 @@
 // The registers and the data memory, and what each instruction does to them.
-import ./instructions { Instruction, register_count }
+import ./instructions { Instruction, Register, register_count }
 
 // There are 16 address lines, so only the low half of a register chooses a word.
 pub const memory_size = 1 << 16
@@ -8,6 +8,31 @@ pub data Storage { registers: [u32; register_count], memory: [u32; memory_size] 
 
 pub fn Storage.new() -> Storage {
   Storage { registers: [0; register_count], memory: [0; memory_size] }
+}
+
+pub type Cell = register(Register) | word(u16)
+
+pub Cell is Shown {
+  fn text(self) -> Text {
+    match self {
+      :register(number) => "r{number}"
+      :word(address) => "m{address}"
+    }
+  }
+}
+
+pub fn Storage.get(self, cell: Cell) -> u32 {
+  match cell {
+    :register(number) => @registers[number]
+    :word(address) => @memory[address]
+  }
+}
+
+pub fn Storage.set(edit self, cell: Cell, value: u32) {
+  match cell {
+    :register(number) => @registers[number] = value
+    :word(address) => @memory[address] = value
+  }
 }
 
 pub inline fn Storage.apply(edit self, instruction: Instruction) {

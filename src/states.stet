@@ -1,0 +1,88 @@
+// A machine's state as text, such as "r1=5 m100=7 pc=3". Inputs are written the same way, so what
+// one run prints can start the next.
+import ./instructions { Instruction }
+import ./machine { Address, Idle, Jump, Machine }
+import ./storage { Cell }
+import ./syntax
+
+pub type BadState =
+  | unknown_name(Text)
+  | bad_value(Text)
+  | no_pc
+  | outside_program
+  | idle_but_not_blocked
+
+pub BadState is Shown {
+  fn text(self) -> Text {
+    match self {
+      :unknown_name(input) =>
+        "{input}: expected NAME=VALUE, for r0 to r15, m0 to m65535, pc, jump or idle"
+      :bad_value(input) => "{input}: the value isn't a number, or doesn't fit"
+      :no_pc => "the state has no pc, so it's empty or incomplete"
+      :outside_program => "pc is outside the program"
+      :idle_but_not_blocked => "idle has to be 0, since the program isn't blocked in this state"
+    }
+  }
+}
+
+// A cell that's 0 is left out, unless it's a register that the program uses.
+pub fn render(machine: Machine, code: [Instruction]) -> Text {
+  var text = ""
+  for number, value in machine.storage.registers {
+    if value != 0 or code.any(it => uses_register(it, number)) { text.add("r{number}={value}\n") }
+  }
+
+  for address, value in machine.storage.memory {
+    if value != 0 { text.add("m{address}={value}\n") }
+  }
+
+  text + "pc={machine.pc} jump={machine.jump} idle={machine.idle}\n"
+}
+
+fn uses_register(instruction: Instruction, number: Int) -> Bool {
+  form = instruction.opcode.form
+  (form.uses_a and instruction.a == number) or (form.uses_b and instruction.b == number)
+}
+
+// Reads what `render` wrote. It insists on a pc, or the empty output of a run that failed would
+// pass for a state of all zeros.
+pub fn load(edit machine: Machine, text: Str) fails BadState {
+  var has_pc = false
+  for line in text.lines() {
+    for input in syntax.without_comment(line).words() {
+      assign(edit machine, input)
+      if input.starts_with("pc=") { has_pc = true }
+    }
+  }
+
+  if not has_pc { fail :no_pc }
+}
+
+pub fn assign(edit machine: Machine, input: Str) fails BadState {
+  (name, some(value)) = input.cut('=') else fail :unknown_name(input)
+  if syntax.parse_cell(name) is some(cell) {
+    machine.storage.set(cell, syntax.parse_word(value) else fail :bad_value(input))
+    return
+  }
+
+  if name is not "pc" | "jump" | "idle" { fail :unknown_name(input) }
+  number = syntax.parse_number(value) else fail :bad_value(input)
+  match name {
+    "pc" => machine.pc = Address.of(number) else fail :bad_value(input)
+    "jump" => machine.jump = Jump.of(number) else fail :bad_value(input)
+    else => machine.idle = Idle.of(number) else fail :bad_value(input)
+  }
+}
+
+// Refuses a state that makes no sense for this program.
+pub fn check(machine: Machine, code: [Instruction]) fails BadState {
+  // A mismatched jump may have one of its ends outside the program.
+  is_inside = if machine.jump == 0 {
+    0 <= machine.pc <= code.size
+  } else {
+    0 <= machine.pc < code.size or 0 <= machine.pc - machine.jump < code.size
+  }
+
+  if not is_inside { fail :outside_program }
+  if not machine.is_consistent(code) { fail :idle_but_not_blocked }
+}

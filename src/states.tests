@@ -1,0 +1,47 @@
+import ./machine { Direction }
+import ./samples
+
+const code = [Instruction { opcode: :add, a: 1, b: 2 }]
+
+fn loaded(text: Str) -> Machine {
+  var machine = Machine.new(code, :forward)
+  load(edit machine, text)
+  check(machine, code)
+  machine
+}
+
+test "a state shows what isn't 0, and the registers that the program uses" {
+  expect render(loaded("m0x10=-1 r9=4 r3=0  # r4=4\r\n\nr1=7 pc=1 idle=2"), code)
+    == "r1=7\nr2=0\nr9=4\nm16=4294967295\npc=1 jump=0 idle=2\n"
+}
+
+test "any state is read back exactly" (
+  cells: List<(Cell, u32)>,
+  pc: Address,
+  jump: Jump,
+  idle: Idle,
+) {
+  var original = Machine { ..Machine.new(code, :forward), pc, jump, idle }
+  for (cell, value) in cells { original.storage.set(cell, value) }
+  var reread = Machine.new(code, :backward)
+  load(edit reread, render(original, code))
+  expect reread == original
+}
+
+test "any state that a run reaches is accepted" (direction: Direction, steps: u8) {
+  sample = samples.any_code()
+  var machine = Machine.new(sample, direction)
+  machine.run(sample, direction, steps)
+  expect check(machine, sample) succeeds
+}
+
+test "a bad state is refused" {
+  expect loaded("") fails :no_pc
+  expect loaded("r1=5 # pc=0") fails :no_pc
+  expect loaded(each("5", "r1", "r16=1", "x=1", "=1")) fails :unknown_name(_)
+  expect loaded(each("r1=", "r1=x", "r1=4294967296", "jump=2147483649", "pc=1.5")) fails :bad_value(
+    _
+  )
+  expect loaded(each("pc=2", "pc=-1", "pc=5 jump=2")) fails :outside_program
+  expect loaded(each("pc=0 idle=1", "pc=1 idle=-1")) fails :idle_but_not_blocked
+}

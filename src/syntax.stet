@@ -1,0 +1,60 @@
+// How people write numbers and the names of cells.
+import ./instructions { Register }
+import ./storage { Cell }
+
+// Reads a decimal or 0x number, which may have a sign.
+pub fn parse_number(text: Str) -> Int? {
+  is_negative = text.starts_with("-")
+  digits = text.strip_prefix("-") else text.trim_prefix("+")
+  size = try if digits.strip_prefix("0x") is some(hex) {
+    hex.parse_digits(16)
+  } else {
+    digits.parse_digits(10)
+  }
+
+  if is_negative { -size } else { size }
+}
+
+// A negative number stands for its two's complement.
+pub fn parse_word(text: Str) -> u32? {
+  number = try parse_number(text)
+  if number < 0 { u32.wrap(try i32.of(number)) } else { u32.of(number) }
+}
+
+pub fn parse_register(text: Str) -> Register? {
+  digits = try text.strip_prefix("r")
+  Register.of(try digits.parse_digits(10))
+}
+
+pub fn parse_address(text: Str) -> u16? { u16.of(try parse_number(try text.strip_prefix("m"))) }
+
+pub fn parse_cell(text: Str) -> Cell? {
+  if parse_register(text) is some(number) {
+    :register(number)
+  } else {
+    :word(try parse_address(text))
+  }
+}
+
+pub fn without_comment(line: Str) -> Str { line.cut('#').0 }
+
+test parse_word {
+  "4294967295"  => 0xffff_ffff
+  "4294967296"  => none
+  "0xff"        => 255
+  "+7"          => 7
+  "-1"          => 0xffff_ffff
+  "-0x80000000" => 0x8000_0000
+  "-2147483649" => none
+  "-+1"         => none
+  ""            => none
+}
+
+test parse_cell {
+  "r15"     => :register(15)
+  "r16"     => none
+  "m0xffff" => :word(65_535)
+  "m65536"  => none
+  "m-1"     => none
+  "r"       => none
+}
