@@ -23,6 +23,8 @@ const instruction_size = 8
 pub data Scratch { registers: u16 = 0, first_word: u16 = 0, word_count: u32 = 0 }
   where Int(first_word) + word_count <= memory_size
 
+pub fn Scratch.has_register(self, number: Register) -> Bool { (@registers >> number) & 1 == 1 }
+
 pub data Program { scratch: Scratch, code: List<Instruction> }
 
 pub type Refusal = not_a_program | scratch_outside_memory | bad_instruction(Size, Flaw)
