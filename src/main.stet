@@ -2,6 +2,7 @@
 import cli
 import io
 import system
+import ./assembler
 import ./machine { Direction, Machine, Steps, max_steps }
 import ./programs { Program }
 import ./reports
@@ -10,8 +11,9 @@ import ./verdicts
 
 // Emulates a processor that can run backward.
 type Command =
-  | forward(Run)   // run a program, from its start by default
-  | backward(Run)  // undo a program, from its end by default
+  | forward(Run)                // run a program, from its start by default
+  | backward(Run)               // undo a program, from its end by default
+  | assemble(source: cli.File)  // turn assembly language into a program, on standard output
 
 data Run {
   program: cli.File,
@@ -83,11 +85,19 @@ fn run(options: Run, direction: Direction) -> Exit {
   if verdict.has_faults() { :not_clean } else { :ok }
 }
 
+fn assemble(file: cli.File) -> Exit {
+  source = io.read_text(file.path()) catch e { fail refusal("{e.unquoted()}") }
+  program = assembler.assemble(source) catch e { fail refusal("{file.text()}: {e.text()}") }
+  print(programs.encode(program))
+  :ok
+}
+
 fn main() -> u8 {
   command = cli.read<Command>("ebb") catch e { return cli.report(e) }
   exit = match command {
     :forward(options) => run(options, :forward)
     :backward(options) => run(options, :backward)
+    :assemble(source) => assemble(source)
   } catch failure {
     return io.report(failure.exit.code, "ebb: {system.unquoted_line(failure.message)}")
   }

@@ -134,6 +134,18 @@ test "what's refused prints no state" with scenarios {
   })
 }
 
+test "assemble prints a program's bytes, or the first mistake" with scenarios {
+  with_tool(() => {
+    write_file("source", "scratch r2, m5\nstart: xori r1, 0x41  # A\n")
+    expect run_command("assemble source").stdout.bytes
+      == concat([header, [0x13, 1, 0, 0, 0x41, 0, 0, 0]])
+    write_file("source", "xor r1, r1")
+    expect run_command("assemble source")
+      == refused("source: line 1: xor r1, r1 would destroy information")
+    expect run_command("assemble missing") == refused("missing: no such file or folder")
+  })
+}
+
 test "a reader that goes away ends the tool with 141" with scenarios {
   with_tool(() => {
     process = start_command("forward p")

@@ -1,0 +1,139 @@
+// Turns assembly language into a program, so that nobody has to write its bytes by hand.
+//
+//   scratch r4, m100..m115    # registers, and one block of memory that includes both its ends
+//   top: bz r1, bottom        # a target is a label, or a distance such as +2
+//        exch r2, [r3]
+//   bottom: bz r1, top
+import ./instructions { Instruction, Opcode, Register, destroys_information }
+import ./programs { Flaw, Program, Scratch }
+import ./syntax
+
+pub data Mistake { line_number: Int, problem: Problem }
+
+pub type Problem =
+  | unknown_instruction(Text)
+  | operand_count(Opcode)
+  | bad_operand(Text, expected: Text)
+  | repeated_label(Text)
+  | second_scratch_block
+  | flaw(Flaw)
+
+pub Mistake is Shown {
+  fn text(self) -> Text {
+    reason = match @problem {
+      :unknown_instruction(name) => "there's no instruction called {name}"
+      :operand_count(opcode) => "expected operands as in {instructions.spell(opcode, 1, 2, 3)}"
+      :bad_operand(operand, expected) => "expected {expected}, but found '{operand}'"
+      :repeated_label(label) => "the label {label} is defined twice"
+      :second_scratch_block => "only one block of memory can be scratch"
+      :flaw(flaw) => flaw.text()
+    }
+
+    "line {@line_number}: {reason}"
+  }
+}
+
+// An instruction whose operands can't be read until all the labels are known.
+type Statement { line_number: Int, opcode: Opcode, operands: List<Str> }
+
+type Outline { scratch: Scratch, labels: Map<Text, Size>, statements: List<Statement> }
+
+pub fn assemble(source: Str) -> Program fails Mistake {
+  var outline = Outline { scratch: Scratch {}, labels: Map(), statements: [] }
+  for index, line in source.lines() {
+    line_number = index + 1
+    outline.read_line(line_number, line) catch problem { fail Mistake { line_number, problem } }
+  }
+
+  var code = List<Instruction>()
+  for address, statement in outline.statements {
+    instruction = statement.resolve(address, outline.labels) catch problem {
+      fail Mistake { line_number: statement.line_number, problem }
+    }
+
+    code.push(instruction)
+  }
+
+  Program { scratch: outline.scratch, code }
+}
+
+fn Outline.read_line(edit self, line_number: Int, line: Str) fails Problem {
+  from line
+
+  var rest = syntax.without_comment(line).trim()
+  if rest.cut(':') is (label, some(after)) {
+    if not is_label(label) { fail :bad_operand(label, "a label") }
+    if @labels.has(label) { fail :repeated_label(label) }
+    @labels[label] = @statements.size
+    rest = after.trim()
+  }
+
+  name = rest.words().first() else return
+  operands = rest.trim_prefix(name).split(',').map(operand => operand.trim())
+  if name == "scratch" {
+    for operand in operands { declare(edit @scratch, operand) }
+  } else {
+    opcode = Opcode.from_name(name) else fail :unknown_instruction(name)
+    @statements.push(Statement { line_number, opcode, operands })
+  }
+}
+
+fn is_label(text: Str) -> Bool {
+  first = text.get(0) else return false
+  not first.is_digit()
+    and text.bytes.all(byte => byte.is_letter() or byte.is_digit() or byte == '_')
+}
+
+fn declare(edit scratch: Scratch, operand: Str) fails Problem {
+  if syntax.parse_register(operand) is some(number) {
+    scratch.registers |= u16(1) << number
+    return
+  }
+
+  (first, last) =
+    parse_block(operand) else fail :bad_operand(operand, "a register, or memory such as m0..m9")
+  if scratch.word_count > 0 { fail :second_scratch_block }
+  scratch = Scratch { ..scratch, first_word: first, word_count: u32(last - first) + 1 }
+}
+
+fn parse_block(text: Str) -> (u16, u16)? {
+  (from, to) = text.cut_text("..")
+  first = try syntax.parse_address(from)
+  last = try syntax.parse_address(to else from)
+  if first <= last { (first, last) } else { none }
+}
+
+fn Statement.resolve(self, address: Size, labels: Map<Text, Size>) -> Instruction fails Problem {
+  (a, b, constant): (Register, Register, u32) = match (@opcode.form, @operands[..]) {
+    (:registers, [x, y]) => (register(x), register(y), 0)
+    (:constant, [x, y]) => (register(x), 0, word(y))
+    (:memory, [x, y]) => (register(x), pointer(y), 0)
+    (:branch, [to]) => (0, 0, distance(to, address, labels))
+    (:branch_one, [x, to]) => (register(x), 0, distance(to, address, labels))
+    (:branch_two, [x, y, to]) => (register(x), register(y), distance(to, address, labels))
+    else => fail :operand_count(@opcode)
+  }
+
+  if destroys_information(@opcode, a, b) { fail :flaw(:destructive(@opcode, a)) }
+  Instruction { opcode: @opcode, a, b, constant }
+}
+
+fn register(operand: Str) -> Register fails Problem {
+  syntax.parse_register(operand) else fail :bad_operand(operand, "a register from r0 to r15")
+}
+
+fn word(operand: Str) -> u32 fails Problem {
+  syntax.parse_word(operand) else fail :bad_operand(operand, "a 32-bit number")
+}
+
+fn pointer(operand: Str) -> Register fails Problem {
+  inside = operand.strip_prefix("[")?.strip_suffix("]")
+    else fail :bad_operand(operand, "an address such as [r1]")
+  register(inside.trim())
+}
+
+fn distance(operand: Str, address: Size, labels: Map<Text, Size>) -> u32 fails Problem {
+  offset = labels.get(operand).map(target => target - address) else syntax.parse_number(operand)
+  if offset is some(number) and i32.of(number) is some(fitting) { return u32.wrap(fitting) }
+  fail :bad_operand(operand, "a defined label or a 32-bit distance")
+}

@@ -1,0 +1,38 @@
+import ./samples
+
+fn listing(source: Str) -> Text {
+  program = assemble(source) catch mistake { return mistake.text() }
+  program.code.map(instruction => instruction.text()).join("; ")
+}
+
+test "labels, comments and spacing" {
+  source =
+    "# a: b\r\ntop:\n\tbeq r1,r2 , end  # why\n\n  exch r1, [ r2 ]\nend: bra top\nsubi r0, -1"
+  expect listing(source) == "beq r1, r2, +2; exch r1, [r2]; bra -2; subi r0, 4294967295"
+}
+
+test "scratch is gathered from every declaration" {
+  expect assemble("scratch r0, m0..m0xffff\nscratch r15").scratch
+    == Scratch { registers: 0x8001, first_word: 0, word_count: 65_536 }
+  expect assemble("scratch m7").scratch == Scratch { first_word: 7, word_count: 1 }
+}
+
+test "an instruction's text assembles to that instruction" (_seed: u64) {
+  code = samples.any_code()
+  expect assemble(code.map(instruction => instruction.text()).join("\n")).code == code
+}
+
+test listing {
+  "\nsub r1, r1"        => "line 2: sub r1, r1 would destroy information"
+  "mov r1, r2"          => "line 1: there's no instruction called mov"
+  "add r1"              => "line 1: expected operands as in add r1, r2"
+  "add r1, 5"           => "line 1: expected a register from r0 to r15, but found '5'"
+  "addi r1, 4294967296" => "line 1: expected a 32-bit number, but found '4294967296'"
+  "exch r1, r2"         => "line 1: expected an address such as [r1], but found 'r2'"
+  "bra nowhere"         => "line 1: expected a defined label or a 32-bit distance, but found 'nowhere'"
+  "bra 2147483648"      => "line 1: expected a defined label or a 32-bit distance, but found '2147483648'"
+  "a:\na:"              => "line 2: the label a is defined twice"
+  "1: bra 1"            => "line 1: expected a label, but found '1'"
+  "scratch m2..m1"      => "line 1: expected a register, or memory such as m0..m9, but found 'm2..m1'"
+  "scratch m1, m2"      => "line 1: only one block of memory can be scratch"
+}
