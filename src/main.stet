@@ -19,7 +19,7 @@ data Run {
   program: cli.File,
   inputs: List<Text>,      // such as r1=5, m100=0xff or pc=3. Every other cell starts at 0
   steps: Steps?,           // take exactly N steps, instead of running to the end
-  state: cli.FileOrDash?,  // start from what another run printed, or - for standard input
+  state: cli.FileOrDash?,  // start from what another run printed
 }
 
 Command is cli.Cli

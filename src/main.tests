@@ -153,3 +153,44 @@ test "a reader that goes away ends the tool with 141" with scenarios {
     expect process.wait_for_exit(1m) == 141
   })
 }
+
+const examples = embed "../examples/"
+
+fn with_examples(scene: fn()) {
+  with_tool(() => {
+    for (name, source) in examples {
+      write_file(name.trim_suffix(".asm"), programs.encode(assembler.assemble(source.utf8_lossy())))
+    }
+
+    scene()
+  })
+}
+
+// The state that a clean run ends in, on one line and without its position.
+fn results(arguments: Str) -> Text {
+  run = run_command(arguments)
+  expect run.exit_code == 0 and run.stdout.ends_with("# clean\n")
+  run.stdout.cut_text("\npc=").0.replace("\n", " ")
+}
+
+test "the examples" with scenarios {
+  with_examples(() => {
+    expect results("forward fibonacci r1=0") == "r1=0 r2=0 r3=1 r4=0"
+    expect results("forward fibonacci r1=10") == "r1=10 r2=55 r3=89 r4=0"
+    expect results("backward fibonacci r1=10 r2=55 r3=89") == "r1=10 r2=0 r3=0 r4=0"
+    expect results("forward totals r1=3 m0=1 m1=2 m2=3") == "r1=3 r2=0 r3=0 r4=0 m0=1 m1=3 m2=6"
+    expect results("backward totals r1=3 m0=1 m1=4 m2=9") == "r1=3 r2=0 r3=0 r4=0 m0=1 m1=3 m2=5"
+    expect results("forward sort r1=3 r2=5") == "r1=3 r2=5 r3=0"
+    expect run_command("forward sort r1=5 r2=3").stdout.ends_with("cleared: r3=1\n# not clean\n")
+  })
+}
+
+test "the cipher agrees with its published test vector" with scenarios {
+  key = "r3={0x0302_0100} r4={0x0b0a_0908} r5={0x1312_1110} r6={0x1b1a_1918} r7=0 r8=0"
+  plain = "r1={0x3b72_6574} r2={0x7475_432d} {key}"
+  secret = "r1={0x8c6f_a548} r2={0x454e_028b} {key}"
+  with_examples(() => {
+    expect results("forward speck {plain}") == secret
+    expect results("backward speck {secret}") == plain
+  })
+}
