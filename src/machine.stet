@@ -82,9 +82,46 @@ fn Machine.execute(edit self, code: [Instruction], direction: Direction, limit: 
   while taken < limit and not @is_blocked(code, direction) {
     @step(code, direction)
     taken += 1
+    if @jump == 0 {
+      taken += match direction {
+        :forward => @sprint(code, :forward, limit - taken)
+        :backward => @sprint(code, :backward, limit - taken)
+      }
+    }
   }
 
   taken
+}
+
+// The hot loop. It takes a jump and its landing together, so the jump register stays 0, and it
+// stops short of anything unusual. It's inlined with a constant direction, to get a loop for each.
+inline fn Machine.sprint(
+  edit self,
+  code: [Instruction],
+  direction: Direction,
+  limit: Steps,
+) -> Steps {
+  require @jump == 0
+
+  var address = @next_address(direction), left = limit
+  while left >= 2 {
+    instruction = code.get(address) else break
+    jump = @storage.jump_of(instruction)
+    if jump == 0 {
+      @storage.apply(if direction == :forward { instruction } else { instruction.inverse() })
+      left -= 1
+    } else {
+      partner = code.get(address + jump) else break
+      if Int(@storage.jump_of(partner)) + jump != 0 { break }
+      address += jump
+      left -= 2
+    }
+
+    address += direction.sign
+  }
+
+  @pc = if direction == :forward { address } else { address + 1 }
+  limit - left
 }
 
 // Like `execute`, but first it undoes the steps that were spent idling in the other direction.
