@@ -6,6 +6,8 @@
 //
 // The processor is blocked at either end of the program, and at a jump that isn't cancelled. It
 // counts the steps that it spends there in `idle`, so that those can be undone too.
+part reversibility
+
 import ./instructions { Instruction }
 import ./storage { Storage }
 
@@ -49,17 +51,22 @@ pub fn Machine.next_address(self, direction: Direction) -> Int {
 }
 
 pub fn Machine.is_blocked(self, code: [Instruction], direction: Direction) -> Bool {
+  claim result == blocked(@state(), code, direction)
+
   instruction = code.get(@next_address(direction)) else return true
   @jump != 0 and @jump + direction.sign * @storage.jump_of(instruction) != 0
 }
 
 // A machine only idles where it's blocked. No run leads to any other state, so one can't be undone.
 pub fn Machine.is_consistent(self, code: [Instruction]) -> Bool {
+  claim result == consistent(@state(), code)
+
   @idle == 0 or @is_blocked(code, if @idle > 0 { :forward } else { :backward })
 }
 
 inline fn Machine.step(edit self, code: [Instruction], direction: Direction) {
-  require not @is_blocked(code, direction)
+  proved require @idle == 0 and not @is_blocked(code, direction)
+  claim @state() == stepped((old self).state(), code, direction)
 
   address = @next_address(direction)
   instruction = code[address]
@@ -78,15 +85,25 @@ inline fn Machine.step(edit self, code: [Instruction], direction: Direction) {
 
 // Takes steps until the machine is blocked or has taken `limit` of them, and returns how many.
 fn Machine.execute(edit self, code: [Instruction], direction: Direction, limit: Steps) -> Steps {
+  proved require @idle == 0
+  claim @idle == 0 and @state() == after((old self).state(), code, direction, result)
+  claim result == limit or (result < limit and @is_blocked(code, direction))
+
   var taken: Steps = 0
   while taken < limit and not @is_blocked(code, direction) {
+    invariant taken <= limit and @idle == 0
+    invariant @state() == after((old self).state(), code, direction, taken)
+
     @step(code, direction)
     taken += 1
     if @jump == 0 {
-      taken += match direction {
+      sprinted = match direction {
         :forward => @sprint(code, :forward, limit - taken)
         :backward => @sprint(code, :backward, limit - taken)
       }
+
+      proof runs_add_up((old self).state(), code, direction, taken, sprinted)
+      taken += sprinted
     }
   }
 
@@ -101,10 +118,16 @@ inline fn Machine.sprint(
   direction: Direction,
   limit: Steps,
 ) -> Steps {
-  require @jump == 0
+  proved require @jump == 0 and @idle == 0
+  claim result <= limit and @idle == 0
+  claim @state() == after((old self).state(), code, direction, result)
 
   var address = @next_address(direction), left = limit
   while left >= 2 {
+    invariant left <= limit and @jump == 0 and @idle == 0
+    invariant facing(@storage, address, direction)
+      == after((old self).state(), code, direction, limit - left)
+
     instruction = code.get(address) else break
     jump = @storage.jump_of(instruction)
     if jump == 0 {
@@ -131,15 +154,39 @@ pub fn Machine.advance(
   direction: Direction,
   limit: Steps,
 ) -> Steps {
+  proved require @is_consistent(code)
+  claim never allocates
+  claim never panics
+  claim terminates
+  claim @state() == after((old self).state(), code, direction, result)
+  claim result == limit
+    or (result < limit and @is_blocked(code, direction) and direction.sign * @idle >= 0)
+
   undone = (-direction.sign * @idle).clamp(0, limit)
   @idle += direction.sign * undone
-  undone + @execute(code, direction, limit - undone)
+  proof idling((old self).state(), code, direction, undone)
+  if @idle != 0 { return undone }
+
+  executed = @execute(code, direction, limit - undone)
+  proof runs_add_up((old self).state(), code, direction, undone, executed)
+  undone + executed
 }
 
 // Takes exactly this many steps, and idles for those that are left if it's blocked.
 pub fn Machine.run(edit self, code: [Instruction], direction: Direction, steps: Steps) {
+  proved require @is_consistent(code)
+  claim never allocates
+  claim never panics
+  claim terminates
+  claim fails == (direction.sign * old @idle + steps > max_steps)
+  claim if succeeds {
+    @state() == after((old self).state(), code, direction, steps)
+  }
+
   if direction.sign * @idle > max_steps - steps { fail IdleOverflow {} }
 
   taken = @advance(code, direction, steps)
+  proof idling(@state(), code, direction, steps - taken)
+  proof runs_add_up((old self).state(), code, direction, taken, steps - taken)
   @idle += direction.sign * (steps - taken)
 }

@@ -71,13 +71,3 @@ pub inline fn Storage.jump_of(self, instruction: Instruction) -> i32 {
 
   if is_taken { instruction.distance() } else { 0 }
 }
-
-// This is only here to be proved: every instruction's inverse restores every bit.
-pub fn inverse_undoes(before: Storage, instruction: Instruction) -> Bool {
-  claim result
-
-  var storage = copy before
-  storage.apply(instruction)
-  storage.apply(instruction.inverse())
-  storage == before
-}
