@@ -1,5 +1,5 @@
 // Judges a run. No history is kept, so the verdict depends only on the program and the final state.
-import ./instructions { Instruction, register_count }
+import ./instructions { Instruction, Register, register_count }
 import ./machine { Direction, Machine }
 import ./programs { Program, Scratch }
 import ./storage { Cell, Storage }
@@ -22,6 +22,25 @@ pub fn Verdict.has_faults(self) -> Bool {
 pub fn Verdict.is_clean(self) -> Bool { @ending == :finished and not @has_faults() }
 
 pub fn judge(program: Program, machine: Machine, direction: Direction) -> Verdict {
+  claim if result.is_clean() {
+    is_cleared(program.scratch, machine.storage) and machine.jump == 0
+  }
+
+  claim result.is_clean()
+    == (result.ending == :finished
+      and is_cleared(program.scratch, machine.storage)
+      and every address in 0..program.code.size { not is_unpaired(program.code, address) })
+  claim every cell: Cell {
+    result.uncleared.has(cell)
+      == (result.ending != :paused
+        and is_declared(program.scratch, cell)
+        and machine.storage.get(cell) != 0)
+  }
+
+  claim every address in 0..program.code.size {
+    result.unpaired.has(address) == is_unpaired(program.code, address)
+  }
+
   ending = ending_of(program.code, machine, direction)
   Verdict {
     ending,
@@ -34,12 +53,45 @@ pub fn judge(program: Program, machine: Machine, direction: Direction) -> Verdic
   }
 }
 
+spec fn is_declared(scratch: Scratch, cell: Cell) -> Bool {
+  match cell {
+    :register(number) => (scratch.registers >> number) % 2 == 1
+    :word(address) => 0 <= Int(address) - scratch.first_word < scratch.word_count
+  }
+}
+
+spec fn is_cleared(scratch: Scratch, storage: Storage) -> Bool {
+  every cell: Cell {
+    if is_declared(scratch, cell) { storage.get(cell) == 0 }
+  }
+}
+
+spec fn is_unpaired(code: [Instruction], address: Int) -> Bool {
+  if not (0 <= address < code.size and code[address].opcode.form.is_branch) { return false }
+  target = address + code[address].distance()
+  not (0 <= target < code.size
+    and code[target].opcode.form.is_branch
+    and target + code[target].distance() == address)
+}
+
 fn ending_of(code: [Instruction], machine: Machine, direction: Direction) -> Ending {
+  // A machine that's idled the other way has those steps to undo before it can stop.
+  spec may_stop = direction.sign * machine.idle >= 0
+  spec next = if direction == :forward { machine.pc } else { machine.pc - 1 }
+  claim (result == :finished) == (may_stop and machine.jump == 0 and not (0 <= next < code.size))
+  claim (result == :stuck)
+    == (may_stop and machine.jump != 0 and machine.is_blocked(code, direction))
+
   if direction.sign * machine.idle < 0 or not machine.is_blocked(code, direction) { return :paused }
   if machine.jump == 0 { :finished } else { :stuck }
 }
 
 fn unpaired_branches(code: [Instruction]) -> List<Size> {
+  claim every address in result { is_unpaired(code, address) }
+  claim every address in 0..code.size {
+    if is_unpaired(code, address) { result.has(address) }
+  }
+
   var unpaired = List<Size>()
   for address, instruction in code {
     if instruction.opcode.form.is_branch and not has_partner(code, address) {
@@ -59,14 +111,37 @@ fn has_partner(code: [Instruction], address: Size) -> Bool {
 }
 
 fn uncleared_cells(scratch: Scratch, storage: Storage) -> List<Cell> {
+  claim every cell in result { is_declared(scratch, cell) and storage.get(cell) != 0 }
+  claim every cell: Cell {
+    if is_declared(scratch, cell) and storage.get(cell) != 0 { result.has(cell) }
+  }
+
   var cells = List<Cell>()
   for number in 0..register_count {
+    invariant every done in 0..number {
+      if is_declared(scratch, :register(u8(done))) and storage.registers[done] != 0 {
+        cells.has(:register(u8(done)))
+      }
+    }
+
     if scratch.has_register(u8(number)) and storage.registers[number] != 0 {
       cells.push(:register(u8(number)))
     }
   }
 
   for address in Int(scratch.first_word)..Int(scratch.first_word) + scratch.word_count {
+    invariant every done: Register {
+      if is_declared(scratch, :register(done)) and storage.registers[done] != 0 {
+        cells.has(:register(done))
+      }
+    }
+
+    invariant every done: u16 {
+      if scratch.first_word <= done < address and storage.memory[done] != 0 {
+        cells.has(:word(done))
+      }
+    }
+
     if storage.memory[address] != 0 { cells.push(:word(u16(address))) }
   }
 
