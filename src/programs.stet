@@ -61,20 +61,49 @@ pub Flaw is Shown {
 }
 
 pub fn decode(bytes: [u8]) -> Program fails Refusal {
+  // What runs is what the file says, so an instruction that's refused is never skipped or altered.
+  claim if succeeds {
+    bytes.size == header_size + instruction_size * result.code.size
+      and every address, instruction in result.code {
+        is_spelled_at(bytes, header_size + instruction_size * address, instruction)
+      }
+  }
+
+  claim if succeeds {
+    result.scratch == Scratch {
+      registers: bytes.load_le16(4),
+      first_word: bytes.load_le16(6),
+      word_count: bytes.load_le32(8),
+    }
+  }
+
   if bytes.size < header_size or not bytes.starts_with(magic) { fail :not_a_program }
   (first_word, word_count) = (bytes.load_le16(6), bytes.load_le32(8))
   if Int(first_word) + word_count > memory_size { fail :scratch_outside_memory }
   scratch = Scratch { registers: bytes.load_le16(4), first_word, word_count }
 
   var code = List<Instruction>()
-  for record in bytes[header_size..].chunks(instruction_size) {
+  for offset in header_size..bytes.size by instruction_size {
+    record = bytes[offset..min(offset + instruction_size, bytes.size)]
     code.push(decode_instruction(record) catch flaw { fail :bad_instruction(code.size, flaw) })
   }
 
   Program { scratch, code }
 }
 
+spec fn is_spelled_at(bytes: [u8], offset: Int, instruction: Instruction) -> Bool {
+  0 <= offset <= bytes.size - instruction_size
+    and bytes[offset] == instruction.opcode.byte
+    and bytes[offset + 1] == instruction.a
+    and bytes[offset + 2] == instruction.b
+    and bytes.load_le32(offset + 4) == instruction.constant
+}
+
 fn decode_instruction(record: [u8]) -> Instruction fails Flaw {
+  claim if succeeds {
+    record.size == instruction_size and is_spelled_at(record, 0, result)
+  }
+
   [byte, a_byte, b_byte, spare, _, _, _, _] = record else fail :incomplete
   opcode = Opcode.all.first_where(each => each.byte == byte) else fail :unknown_opcode(byte)
   a = Register.of(a_byte) else fail :unknown_register(a_byte)

@@ -12,6 +12,8 @@ pub fn render(
   steps: Int,
   verdict: Verdict,
 ) -> Text {
+  proved require every address in verdict.unpaired { address < program.code.size }
+
   code = program.code
   var text = states.render(machine, code)
   outcome = match verdict.ending {
