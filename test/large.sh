@@ -1,0 +1,42 @@
+#!/bin/sh
+# Runs the built program at sizes that the simulated tests can't reach.
+set -eu
+
+# Prints a run's state, without the verdict. The run has to exit with 0.
+state_after() {
+  "$PROGRAM" "$@" > out
+  grep -v '^#' out
+}
+
+# This goes round all of memory for billions of steps, and scrambles it.
+cat > scramble.asm <<'END'
+top:    bnz r1, bottom
+        exch r2, [r1]
+        add r2, r1
+        add r3, r2
+        rol r3, r1
+        xor r2, r3
+        addi r1, 1
+bottom: bnz r1, top
+END
+"$PROGRAM" assemble scramble.asm > scramble.ebb
+
+# 200 million steps are undone by another process, which has only the final state to go on.
+state_after forward scramble.ebb r3=12345 m7=9 --steps 0 > start
+state_after forward scramble.ebb --state start --steps 200000001 > middle
+[ "$(wc -l < middle)" -gt 65000 ]
+state_after backward scramble.ebb --state middle --steps 200000001 > end
+diff start end
+
+# So is the largest number of steps that can be asked for.
+echo 'addi r1, 1' > short.asm
+"$PROGRAM" assemble short.asm > short.ebb
+state_after forward short.ebb --steps 9223372036854775807 > middle
+state_after backward short.ebb --state middle --steps 9223372036854775807 > end
+printf 'r1=0\npc=0 jump=0 idle=0\n' | diff - end
+
+# A program of a million instructions, with a jump across all of them.
+{ echo 'top: bz r2, bottom'; yes 'addi r1, 3' | head -n 1000000; echo 'bottom: bz r2, top'; } > long.asm
+"$PROGRAM" assemble long.asm > long.ebb
+state_after forward long.ebb r2=1 | grep -qx r1=3000000
+state_after backward long.ebb | grep -qx r1=0
