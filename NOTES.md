@@ -15,3 +15,14 @@ SPEC.md is a short brief, so the instruction set and the formats are ours. These
 4. A jump that its partner doesn't cancel is always reported, and that run is never called clean.
 5. A longer run takes no more memory, because no history is kept.
 6. The state that a run prints is the whole state, so another run can carry on from it in either direction.
+
+## Other rules
+- A state shows the cells that aren't 0, and the registers that the program uses.
+- A `--state` has to have a `pc`, so that the empty output of a refused run isn't taken for a state. Inputs override it, and of two inputs with one name the last wins.
+- A state is refused if `pc` is outside the program (unless it's in a jump with one end inside), or if `idle` isn't 0 where the machine could have moved.
+- Scratch may start out nonzero, so that a run that wasn't clean can be undone.
+- A paused run doesn't list its scratch, and says "not finished". If the program has a branch without a partner, it says "not clean" and exits with 1.
+- A program with a branch that has no partner still runs. It's only stuck if that branch is taken.
+- A branch by a distance of 0 is its own partner, and does nothing.
+- Without `--steps`, a run never idles, and pauses after 2^63 - 1 steps.
+- Only a program's first refused instruction, or a source's first mistake, is reported.
