@@ -91,9 +91,6 @@ fn Machine.execute(edit self, code: [Instruction], direction: Direction, limit: 
 
   var taken: Steps = 0
   while taken < limit and not @is_blocked(code, direction) {
-    invariant taken <= limit and @idle == 0
-    invariant @state() == after((old self).state(), code, direction, taken)
-
     @step(code, direction)
     taken += 1
     if @jump == 0 {

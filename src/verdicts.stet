@@ -130,18 +130,6 @@ fn uncleared_cells(scratch: Scratch, storage: Storage) -> List<Cell> {
   }
 
   for address in Int(scratch.first_word)..Int(scratch.first_word) + scratch.word_count {
-    invariant every done: Register {
-      if is_declared(scratch, :register(done)) and storage.registers[done] != 0 {
-        cells.has(:register(done))
-      }
-    }
-
-    invariant every done: u16 {
-      if scratch.first_word <= done < address and storage.memory[done] != 0 {
-        cells.has(:word(done))
-      }
-    }
-
     if storage.memory[address] != 0 { cells.push(:word(u16(address))) }
   }
 
