@@ -26,6 +26,7 @@ pub fn judge(program: Program, machine: Machine, direction: Direction) -> Verdic
     is_cleared(program.scratch, machine.storage) and machine.jump == 0
   }
 
+  claim result.ending == ending_of(program.code, machine, direction)
   claim result.is_clean()
     == (result.ending == :finished
       and is_cleared(program.scratch, machine.storage)
