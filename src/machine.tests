@@ -1,4 +1,3 @@
-import arrays
 import sim
 import ./instructions { Opcode }
 import ./model { Line, Model }
@@ -85,7 +84,8 @@ test "in either direction, the machine is where a model that keeps its history w
   code = samples.any_code()
   var machine = any_machine(code, :forward)
   lines = code.map(it => Line { opcode: it.opcode, a: it.a, b: it.b, constant: it.constant })
-  var model = Model { registers: arrays.map(machine.storage.registers, value => Int(value)) }
+  var model = Model {}
+  for register, value in machine.storage.registers { model.registers[register] = value }
   var history: List<Model> = [model]
   while history.size <= 300 and model.step(lines) { history.push(model) }
 
