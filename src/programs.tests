@@ -1,3 +1,4 @@
+import ./assembler
 import ./samples
 
 const header: [u8] = ['E', 'B', 'B', '1', 0, 0, 0, 0, 0, 0, 0, 0]
@@ -16,6 +17,44 @@ test "the format, worked by hand" {
   expect program.scratch == Scratch { registers: 0x8004, first_word: 256, word_count: 3 }
   expect program.code.map(instruction => instruction.text()) == ["blt r1, r15, -2"]
   expect encode(program) == bytes
+}
+
+// README.md's table, written out by hand, since the assembler and the decoder share their own.
+const documented: List<(Text, [u8; 8])> = [
+  ("add r1, r2", [0x01, 1, 2, 0, 0, 0, 0, 0]),
+  ("sub r1, r2", [0x02, 1, 2, 0, 0, 0, 0, 0]),
+  ("xor r1, r2", [0x03, 1, 2, 0, 0, 0, 0, 0]),
+  ("rol r1, r2", [0x04, 1, 2, 0, 0, 0, 0, 0]),
+  ("ror r1, r2", [0x05, 1, 2, 0, 0, 0, 0, 0]),
+  ("swap r1, r2", [0x06, 1, 2, 0, 0, 0, 0, 0]),
+  ("exch r1, [r2]", [0x07, 1, 2, 0, 0, 0, 0, 0]),
+  ("addi r1, 261", [0x11, 1, 0, 0, 5, 1, 0, 0]),
+  ("subi r1, 261", [0x12, 1, 0, 0, 5, 1, 0, 0]),
+  ("xori r1, 261", [0x13, 1, 0, 0, 5, 1, 0, 0]),
+  ("roli r1, 261", [0x14, 1, 0, 0, 5, 1, 0, 0]),
+  ("rori r1, 261", [0x15, 1, 0, 0, 5, 1, 0, 0]),
+  ("bra +3", [0x20, 0, 0, 0, 3, 0, 0, 0]),
+  ("bz r1, +3", [0x21, 1, 0, 0, 3, 0, 0, 0]),
+  ("bnz r1, +3", [0x22, 1, 0, 0, 3, 0, 0, 0]),
+  ("beq r1, r2, +3", [0x23, 1, 2, 0, 3, 0, 0, 0]),
+  ("bne r1, r2, +3", [0x24, 1, 2, 0, 3, 0, 0, 0]),
+  ("blt r1, r2, +3", [0x25, 1, 2, 0, 3, 0, 0, 0]),
+  ("bge r1, r2, +3", [0x26, 1, 2, 0, 3, 0, 0, 0]),
+]
+
+test "each opcode has its documented byte, when it's read and when it's written" {
+  (line, record) = documented[each(0..documented.size)]
+  bytes = concat([header, record])
+  expect decode(bytes).code.map(instruction => instruction.text()) == [line]
+  expect encode(assembler.assemble(line)) == bytes
+}
+
+test "no other byte is an opcode" {
+  for byte in 0..256 {
+    if documented.any(((_, record)) => record[0] == byte) { continue }
+    expect refusal_of([u8(byte), 0, 0, 0, 0, 0, 0, 0])
+      == "instruction 1: there's no opcode 0x{byte.hex(2)}"
+  }
 }
 
 test "decoding undoes encoding" (scratch: Scratch) {
