@@ -12,6 +12,8 @@
 //   1 byte   register b
 //   1 byte   never used
 //   4 bytes  the constant, or a branch's signed distance
+part format
+
 import ./instructions { Instruction, Opcode, Register, destroys_information }
 import ./storage { memory_size }
 
@@ -61,6 +63,8 @@ pub Flaw is Shown {
 }
 
 pub fn decode(bytes: [u8]) -> Program fails Refusal {
+  claim succeeds == is_well_formed(bytes)
+
   // What runs is what the file says, so an instruction that's refused is never skipped or altered.
   claim if succeeds {
     bytes.size == header_size + instruction_size * result.code.size
@@ -91,18 +95,9 @@ pub fn decode(bytes: [u8]) -> Program fails Refusal {
   Program { scratch, code }
 }
 
-spec fn is_spelled_at(bytes: [u8], offset: Int, instruction: Instruction) -> Bool {
-  0 <= offset <= bytes.size - instruction_size
-    and bytes[offset] == instruction.opcode.byte
-    and bytes[offset + 1] == instruction.a
-    and bytes[offset + 2] == instruction.b
-    and bytes.load_le32(offset + 4) == instruction.constant
-}
-
 fn decode_instruction(record: [u8]) -> Instruction fails Flaw {
-  claim if succeeds {
-    record.size == instruction_size and is_spelled_at(record, 0, result)
-  }
+  claim succeeds == (record.size == instruction_size and is_instruction_at(record, 0))
+  claim if succeeds { is_spelled_at(record, 0, result) }
 
   [byte, a_byte, b_byte, spare, _, _, _, _] = record else fail :incomplete
   opcode = Opcode.all.first_where(each => each.byte == byte) else fail :unknown_opcode(byte)
