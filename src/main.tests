@@ -64,6 +64,22 @@ test "a paused run isn't called clean" with scenarios {
   })
 }
 
+// Idle steps are undone all at once, so these runs meet the limit without taking centuries.
+test "without --steps, a run only pauses after 2^63 - 1 steps" with scenarios {
+  with_tool(() => {
+    expect run_command("forward p idle=-9223372036854775805") == printed(0, [
+      "r1=0\nr2=0\nr3=0\npc=3 jump=0 idle=0",
+      "# ran 9,223,372,036,854,775,807 steps forward, and reached the end",
+      "# clean",
+    ])
+    expect run_command("backward p idle=9223372036854775806") == printed(0, [
+      "r1=0\nr2=0\nr3=0\npc=2 jump=2 idle=0",
+      "# ran 9,223,372,036,854,775,807 steps backward, and paused",
+      "# not finished",
+    ])
+  })
+}
+
 test "mismatched pairs are named" with scenarios {
   with_tool(() => {
     expect run_command("forward p r2=1") == printed(1, [

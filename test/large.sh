@@ -35,6 +35,20 @@ state_after forward short.ebb --steps 9223372036854775807 > middle
 state_after backward short.ebb --state middle --steps 9223372036854775807 > end
 printf 'r1=0\npc=0 jump=0 idle=0\n' | diff - end
 
+# Without --steps, a run goes on to the end, however far that is.
+printf 'top: bnz r1, bottom\naddi r1, 1\nbottom: bne r1, r2, top\n' > count.asm
+"$PROGRAM" assemble count.asm > count.ebb
+"$PROGRAM" forward count.ebb r2=100000000 > out
+diff - out <<'END'
+r1=100000000
+r2=100000000
+pc=3 jump=0 idle=0
+# ran 300,000,000 steps forward, and reached the end
+# clean
+END
+"$PROGRAM" backward count.ebb r1=100000000 r2=100000000 > out
+grep -qx '# ran 300,000,000 steps backward, and reached the start' out
+
 # A program of a million instructions, with a jump across all of them.
 { echo 'top: bz r2, bottom'; yes 'addi r1, 3' | head -n 1000000; echo 'bottom: bz r2, top'; } > long.asm
 "$PROGRAM" assemble long.asm > long.ebb
