@@ -1,5 +1,8 @@
 // These tests run the real main on a simulated machine.
+import sim
 import server/scenarios { CommandResult, run_command, start_command, write_file }
+import ./instructions { Instruction }
+import ./model { Line, Model, unpaired_lines }
 import ./samples
 
 // r2 and m5 are scratch.
@@ -103,6 +106,81 @@ test "mismatched pairs are named" with scenarios {
       "# mismatched pair: 0 (bz r1, +2) points to 2 (outside the program), which doesn't point back",
       "# not clean",
     ])
+  })
+}
+
+test "every fault is named, however many there are" with scenarios {
+  with_tool(() => {
+    source = "scratch r0, r7, r15, m0..m65535\nbnz r1, -1\nbnz r1, +1\nbnz r1, +9\nbra +0"
+    write_file("p", programs.encode(assembler.assemble(source)))
+    expect run_command("forward p r0=1 r7=2 r8=3 r15=4 m0=5 m9=6 m65535=-1") == printed(1, [
+      "r0=1\nr1=0\nr7=2\nr8=3\nr15=4\nm0=5\nm9=6\nm65535=4294967295\npc=4 jump=0 idle=0",
+      "# ran 4 steps forward, and reached the end",
+      "# mismatched pair: 0 (bnz r1, -1) points to -1 (outside the program), which doesn't point back",
+      "# mismatched pair: 1 (bnz r1, +1) points to 2 (bnz r1, +9), which doesn't point back",
+      "# mismatched pair: 2 (bnz r1, +9) points to 11 (outside the program), which doesn't point back",
+      "# scratch not cleared: r0=1",
+      "# scratch not cleared: r7=2",
+      "# scratch not cleared: r15=4",
+      "# scratch not cleared: m0=5",
+      "# scratch not cleared: m9=6",
+      "# scratch not cleared: m65535=4294967295",
+      "# not clean",
+    ])
+  })
+}
+
+test "a branch without a partner isn't clean even while the run is paused" with scenarios {
+  with_tool(() => {
+    write_file("p", concat([header, conditional[..16]]))
+    expect run_command("forward p r1=1 r2=1 --steps 1") == printed(1, [
+      "r1=1\nr2=1\nr3=0\npc=1 jump=0 idle=0",
+      "# ran 1 step forward, and paused",
+      "# mismatched pair: 0 (bz r1, +2) points to 2 (outside the program), which doesn't point back",
+      "# not clean",
+    ])
+  })
+}
+
+// The rest of each line that a run printed with this prefix.
+fn lines_after(prefix: Str, run: CommandResult) -> List<Text> {
+  run.stdout.lines().filter_map(line => line.strip_prefix(prefix).map(rest => "{rest}"))
+}
+
+test "a report and its exit code agree with the model" (scratch_registers: u16) with scenarios {
+  with_tool(() => {
+    var code = samples.any_code()
+    for _ in 0..sim.one_of([0, 0, 1, 4]) {
+      code.push(Instruction { opcode: :bnz, a: 13, constant: u32.wrap(Sim.below(9) - 4) })
+    }
+
+    scratch = programs.Scratch { registers: scratch_registers, first_word: 1, word_count: 3 }
+    write_file("p", programs.encode(Program { scratch, code }))
+    var model = Model {}, inputs = ""
+    for register in samples.busy_registers {
+      model.registers[register] = samples.any_word()
+      inputs.add(" r{register}={model.registers[register]}")
+    }
+
+    steps = sim.one_of([3, 300, 300])
+    run = run_command("forward p -n {steps}{inputs}")
+
+    lines = code.map(it => Line { opcode: it.opcode, a: it.a, b: it.b, constant: it.constant })
+    for _ in 0..steps { _ = model.step(lines) }
+    var ahead = copy model
+    is_paused = ahead.step(lines)
+    is_stuck = not is_paused and model.jump != 0
+    uncleared = if is_paused { [] } else { model.nonzero_cells(scratch_registers, [1, 2, 3]) }
+    var mismatched = unpaired_lines(lines)
+    if is_stuck { mismatched.insert(0, model.pc - model.jump) }
+    has_faults = not uncleared.is_empty() or not mismatched.is_empty()
+
+    expect lines_after("# scratch not cleared: ", run) == uncleared
+    expect lines_after("# mismatched pair: ", run).filter_map(rest => rest.cut(' ').0.to_int())
+      == mismatched
+    expect run.stdout.lines().last()
+      == if has_faults { "# not clean" } else if is_paused { "# not finished" } else { "# clean" }
+    expect run.exit_code == if has_faults { 1 } else { 0 }
   })
 }
 

@@ -58,3 +58,23 @@ pub fn Model.step(edit self, lines: [Line]) -> Bool {
   @pc += if @jump == 0 { 1 } else { @jump }
   true
 }
+
+// Those of these registers and addresses that aren't 0, each as NAME=VALUE.
+pub fn Model.nonzero_cells(self, register_bits: Int, addresses: [Int]) -> List<Text> {
+  var cells = List<Text>()
+  for number, value in @registers {
+    if register_bits / (1 << number) % 2 == 1 and value != 0 { cells.push("r{number}={value}") }
+  }
+
+  cells + addresses.filter_map(address => @memory.get(address).map(value => "m{address}={value}"))
+}
+
+// The addresses of the branches that no branch points back to from their target.
+pub fn unpaired_lines(lines: [Line]) -> List<Int> {
+  var arrows = List<(Int, Int)>()
+  for from, line in lines {
+    if line.opcode.name.starts_with("b") { arrows.push((from, (from + line.constant) % word)) }
+  }
+
+  arrows.filter(((from, to)) => not arrows.has((to, from))).map(arrow => arrow.0)
+}
