@@ -64,6 +64,17 @@ pub fn Machine.is_consistent(self, code: [Instruction]) -> Bool {
   @idle == 0 or @is_blocked(code, if @idle > 0 { :forward } else { :backward })
 }
 
+// A mismatched jump may have one of its ends outside the program.
+pub fn Machine.is_inside(self, code: [Instruction]) -> Bool {
+  claim result == inside(@state(), code)
+
+  if @jump == 0 {
+    0 <= @pc <= code.size
+  } else {
+    0 <= @pc < code.size or 0 <= @pc - @jump < code.size
+  }
+}
+
 inline fn Machine.step(edit self, code: [Instruction], direction: Direction) {
   proved require @idle == 0 and not @is_blocked(code, direction)
   claim @state() == stepped((old self).state(), code, direction)
@@ -158,6 +169,9 @@ pub fn Machine.advance(
   claim @state() == after((old self).state(), code, direction, result)
   claim result == limit
     or (result < limit and @is_blocked(code, direction) and direction.sign * @idle >= 0)
+  claim if (old self).is_valid(code) { @is_valid(code) } by {
+    run_stays_valid((old self).state(), code, direction, result)
+  }
 
   undone = (-direction.sign * @idle).clamp(0, limit)
   @idle += direction.sign * undone
@@ -178,6 +192,10 @@ pub fn Machine.run(edit self, code: [Instruction], direction: Direction, steps: 
   claim fails == (direction.sign * old @idle + steps > max_steps)
   claim if succeeds {
     @state() == after((old self).state(), code, direction, steps)
+  }
+
+  claim if (old self).is_valid(code) { @is_valid(code) } by {
+    run_stays_valid((old self).state(), code, direction, steps)
   }
 
   if direction.sign * @idle > max_steps - steps { fail IdleOverflow {} }

@@ -29,6 +29,17 @@ spec fn consistent(state: State, code: [Instruction]) -> Bool {
   state.idle == 0 or blocked(state, code, if state.idle > 0 { :forward } else { :backward })
 }
 
+spec fn inside(state: State, code: [Instruction]) -> Bool {
+  0 <= state.pc < code.size
+    or (state.jump == 0 and state.pc == code.size)
+    or 0 <= state.pc - state.jump < code.size
+}
+
+// Whether the command may start a run from this state.
+pub spec fn Machine.is_valid(self, code: [Instruction]) -> Bool {
+  inside(@state(), code) and consistent(@state(), code)
+}
+
 spec fn stepped(state: State, code: [Instruction], direction: Direction) -> State {
   if state.idle != 0 or blocked(state, code, direction) {
     return State { ..state, idle: state.idle + direction.sign }
@@ -117,6 +128,15 @@ proof fn run_is_undone(state: State, code: [Instruction], direction: Direction, 
     step_is_undone(after(state, code, direction, steps - 1), code, direction)
     runs_add_up(after(state, code, direction, steps), code, direction.opposite, 1, steps - 1)
   }
+}
+
+proof fn run_stays_valid(state: State, code: [Instruction], direction: Direction, steps: Int) {
+  require inside(state, code), consistent(state, code), steps >= 0
+  claim inside(after(state, code, direction, steps), code)
+  claim consistent(after(state, code, direction, steps), code)
+
+  run_is_undone(state, code, direction, steps)
+  if steps > 0 { run_stays_valid(state, code, direction, steps - 1) }
 }
 
 // The rule itself, about the code that the command runs.

@@ -76,13 +76,8 @@ pub fn assign(edit machine: Machine, input: Str) fails BadState {
 
 // Refuses a state that makes no sense for this program.
 pub fn check(machine: Machine, code: [Instruction]) fails BadState {
-  // A mismatched jump may have one of its ends outside the program.
-  is_inside = if machine.jump == 0 {
-    0 <= machine.pc <= code.size
-  } else {
-    0 <= machine.pc < code.size or 0 <= machine.pc - machine.jump < code.size
-  }
+  claim succeeds == machine.is_valid(code)
 
-  if not is_inside { fail :outside_program }
+  if not machine.is_inside(code) { fail :outside_program }
   if not machine.is_consistent(code) { fail :idle_but_not_blocked }
 }

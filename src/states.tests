@@ -42,6 +42,7 @@ test "a bad state is refused" {
   expect loaded(each("r1=", "r1=x", "r1=4294967296", "jump=2147483649", "pc=1.5")) fails :bad_value(
     _
   )
+  expect loaded(each("pc=0x200000000000001", "idle=-9223372036854775808")) fails :bad_value(_)
   expect loaded(each("pc=2", "pc=-1", "pc=5 jump=2")) fails :outside_program
   expect loaded(each("pc=0 idle=1", "pc=1 idle=-1")) fails :idle_but_not_blocked
 }
