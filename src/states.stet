@@ -1,9 +1,11 @@
 // A machine's state as text, such as "r1=5 m100=7 pc=3". Inputs are written the same way, so what
 // one run prints can start the next.
+part reading
+
 import ./instructions { Instruction }
 import ./machine { Address, Idle, Jump, Machine }
 import ./storage { Cell }
-import ./syntax
+import ./syntax { cell_named, decimal_in }
 
 pub type BadState =
   | unknown_name(Text)
@@ -47,9 +49,23 @@ fn uses_register(instruction: Instruction, number: Int) -> Bool {
 // Reads what `render` wrote. It insists on a pc, or the empty output of a run that failed would
 // pass for a state of all zeros.
 pub fn load(edit machine: Machine, text: Str) fails BadState {
+  claim if after_loading(old machine, text) is some(expected) { succeeds and machine == expected }
+
   var has_pc = false
-  for line in text.lines() {
+  lines = text.lines()
+  for index, line in lines {
+    invariant if after_loading(old machine, text) is some(expected) {
+      assigned_all(machine, inputs_in(text.line_list()[index..])) == expected
+        and (has_pc or inputs_in(text.line_list()[index..]).any(is_pc))
+    }
+
     for input in syntax.without_comment(line).words() {
+      invariant if after_loading(old machine, text) is some(expected) {
+        assigned_all(machine, _rest.remaining() + inputs_in(text.line_list()[index + 1..]))
+            == expected
+          and (has_pc or (_rest.remaining() + inputs_in(text.line_list()[index + 1..])).any(is_pc))
+      }
+
       assign(edit machine, input)
       if input.starts_with("pc=") { has_pc = true }
     }
@@ -59,6 +75,8 @@ pub fn load(edit machine: Machine, text: Str) fails BadState {
 }
 
 pub fn assign(edit machine: Machine, input: Str) fails BadState {
+  claim if assigned(old machine, input) is some(expected) { succeeds and machine == expected }
+
   (name, some(value)) = input.cut('=') else fail :unknown_name(input)
   if syntax.parse_cell(name) is some(cell) {
     machine.storage.set(cell, syntax.parse_word(value) else fail :bad_value(input))

@@ -2,8 +2,25 @@
 import ./instructions { Register }
 import ./storage { Cell }
 
+// The value of a number that's in plain decimal.
+pub spec fn decimal_in(text: [u8]) -> Int? {
+  if text.starts_with("-") { -(try text[1..].parse_digits(10)) } else { text.parse_digits(10) }
+}
+
+// The cell that a name stands for, if its number is in plain decimal.
+pub spec fn cell_named(name: [u8]) -> Cell? {
+  if name.starts_with("r") {
+    return :register(try Register.of(try name[1..].parse_digits(10)))
+  }
+
+  if name.starts_with("m") { return :word(try u16.of(try name[1..].parse_digits(10))) }
+  none
+}
+
 // Reads a decimal or 0x number, which may have a sign.
 pub fn parse_number(text: Str) -> Int? {
+  claim if decimal_in(text) is some(number) { result == number }
+
   is_negative = text.starts_with("-")
   digits = text.strip_prefix("-") else text.trim_prefix("+")
   size = try if digits.strip_prefix("0x") is some(hex) {
@@ -29,6 +46,8 @@ pub fn parse_register(text: Str) -> Register? {
 pub fn parse_address(text: Str) -> u16? { u16.of(try parse_number(try text.strip_prefix("m"))) }
 
 pub fn parse_cell(text: Str) -> Cell? {
+  claim if cell_named(text) is some(cell) { result == cell }
+
   if parse_register(text) is some(number) {
     :register(number)
   } else {

@@ -1,0 +1,33 @@
+// What a state's text means, for the reader's claims. None of this runs. It only covers numbers in
+// plain decimal, which is how a run prints them, and is none for any other text.
+part of states
+
+// The machine after loading this text into it.
+pub spec fn after_loading(machine: Machine, text: [u8]) -> Machine? {
+  inputs = inputs_in(text.line_list())
+  if text.starts_with("\u{feff}") or not inputs.any(is_pc) { return none }
+  assigned_all(machine, inputs)
+}
+
+spec fn is_pc(input: [u8]) -> Bool { input.starts_with("pc=") }
+
+spec fn inputs_on(line: [u8]) -> List<List<u8>> { line.cut('#').0.word_list() }
+
+spec fn inputs_in(lines: [List<u8>]) -> List<List<u8>> { lines.flat_map(line => inputs_on(line)) }
+
+spec fn assigned_all(machine: Machine, inputs: [List<u8>]) -> Machine? {
+  first = inputs.first() else return machine
+  assigned_all(try assigned(machine, first), inputs[1..])
+}
+
+spec fn assigned(machine: Machine, input: [u8]) -> Machine? {
+  (name, value) = input.cut('=')
+  number = try decimal_in(try value)
+  if name == "pc" { return Machine { ..machine, pc: try Address.of(number) } }
+  if name == "jump" { return Machine { ..machine, jump: try Jump.of(number) } }
+  if name == "idle" { return Machine { ..machine, idle: try Idle.of(number) } }
+
+  var changed = machine
+  changed.storage.set(try cell_named(name), try u32.of(number))
+  changed
+}
