@@ -26,8 +26,11 @@ spec fn assigned(machine: Machine, input: [u8]) -> Machine? {
   if name == "pc" { return Machine { ..machine, pc: try Address.of(number) } }
   if name == "jump" { return Machine { ..machine, jump: try Jump.of(number) } }
   if name == "idle" { return Machine { ..machine, idle: try Idle.of(number) } }
+  with_cell(machine, try cell_named(name), try u32.of(number))
+}
 
+spec fn with_cell(machine: Machine, cell: Cell, value: u32) -> Machine {
   var changed = machine
-  changed.storage.set(try cell_named(name), try u32.of(number))
+  changed.storage.set(cell, value)
   changed
 }

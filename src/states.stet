@@ -1,10 +1,11 @@
 // A machine's state as text, such as "r1=5 m100=7 pc=3". Inputs are written the same way, so what
 // one run prints can start the next.
-part reading
+part printing, reading
 
-import ./instructions { Instruction }
-import ./machine { Address, Idle, Jump, Machine }
-import ./storage { Cell }
+import ./instructions { Instruction, register_count }
+import ./texts { is_comment, is_one_line, is_word, joined, lines_split_again, word_splits_off }
+import ./machine { Address, Idle, Jump, Machine, max_steps }
+import ./storage { Cell, memory_size }
 import ./syntax { cell_named, decimal_in }
 
 pub type BadState =
@@ -29,12 +30,23 @@ pub BadState is Shown {
 
 // A cell that's 0 is left out, unless it's a register that the program uses.
 pub fn render(machine: Machine, code: [Instruction]) -> Text {
+  claim result == joined(state_lines(machine, code))
+
   var text = ""
   for number, value in machine.storage.registers {
+    invariant text == joined(cell_inputs(machine, shown_registers(machine, code, number)))
+
     if value != 0 or code.any(it => uses_register(it, number)) { text.add("r{number}={value}\n") }
   }
 
   for address, value in machine.storage.memory {
+    invariant text == joined(
+      cell_inputs(
+        machine,
+        shown_registers(machine, code, register_count) + shown_words(machine, address),
+      )
+    )
+
     if value != 0 { text.add("m{address}={value}\n") }
   }
 
@@ -52,8 +64,7 @@ pub fn load(edit machine: Machine, text: Str) fails BadState {
   claim if after_loading(old machine, text) is some(expected) { succeeds and machine == expected }
 
   var has_pc = false
-  lines = text.lines()
-  for index, line in lines {
+  for index, line in text.lines() {
     invariant if after_loading(old machine, text) is some(expected) {
       assigned_all(machine, inputs_in(text.line_list()[index..])) == expected
         and (has_pc or inputs_in(text.line_list()[index..]).any(is_pc))
