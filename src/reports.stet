@@ -1,9 +1,13 @@
 // What a run prints: the final state, and then the verdict as comments, which `--state` skips.
+part report_lines
+
 import ./instructions { Instruction }
 import ./machine { Direction, Machine }
 import ./programs { Program }
-import ./states
-import ./verdicts { Verdict }
+import ./states { cell_input, state_lines }
+import ./storage { Cell }
+import ./texts { is_one_line, joined }
+import ./verdicts { Ending, Verdict }
 
 pub fn render(
   program: Program,
@@ -13,6 +17,7 @@ pub fn render(
   verdict: Verdict,
 ) -> Text {
   proved require every address in verdict.unpaired { address < program.code.size }
+  claim result == report_text(program, machine, direction, steps, verdict)
 
   code = program.code
   var text = states.render(machine, code)
@@ -23,6 +28,8 @@ pub fn render(
   }
 
   text.add("# ran {steps.with_noun("step", "steps")} {direction.name}, and {outcome}\n")
+  spec summary = state_lines(machine, code) + [summary_line(direction, steps, verdict.ending)]
+  prove text == joined(summary)
 
   if verdict.ending == :stuck {
     (from, to) = (describe(code, machine.pc - machine.jump), describe(code, machine.pc))
@@ -32,12 +39,20 @@ pub fn render(
     })
   }
 
-  for address in verdict.unpaired {
+  spec opening = summary + stuck_lines(code, machine, direction, verdict.ending)
+  prove text == joined(opening)
+  for index, address in verdict.unpaired {
+    invariant text == joined(opening) + joined(unpaired_lines(code, verdict.unpaired[..index]))
+
     (from, to) = (describe(code, address), describe(code, address + code[address].distance()))
     text.add("# mismatched pair: {from} points to {to}, which doesn't point back\n")
   }
 
-  for cell in verdict.uncleared {
+  spec with_pairs = opening + unpaired_lines(code, verdict.unpaired)
+  for index, cell in verdict.uncleared {
+    invariant text
+      == joined(with_pairs) + joined(uncleared_lines(machine, verdict.uncleared[..index]))
+
     text.add("# scratch not cleared: {cell}={machine.storage.get(cell)}\n")
   }
 
@@ -52,6 +67,8 @@ pub fn render(
 }
 
 fn describe(code: [Instruction], address: Int) -> Text {
+  claim result == described(code, address)
+
   instruction = code.get(address) else return "{address} (outside the program)"
   "{address} ({instruction})"
 }

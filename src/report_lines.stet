@@ -1,0 +1,86 @@
+// The lines of a report, and the proof that a reader can rely on them. None of this runs.
+part of reports
+
+pub spec fn report_text(
+  program: Program,
+  machine: Machine,
+  direction: Direction,
+  steps: Int,
+  verdict: Verdict,
+) -> [u8] {
+  joined(state_lines(machine, program.code) + comments(program, machine, direction, steps, verdict))
+}
+
+spec fn comments(
+  program: Program,
+  machine: Machine,
+  direction: Direction,
+  steps: Int,
+  verdict: Verdict,
+) -> List<List<u8>> {
+  [summary_line(direction, steps, verdict.ending)]
+    + stuck_lines(program.code, machine, direction, verdict.ending)
+    + unpaired_lines(program.code, verdict.unpaired)
+    + uncleared_lines(machine, verdict.uncleared)
+    + [last_line(verdict)]
+}
+
+spec fn stuck_lines(
+  code: [Instruction],
+  machine: Machine,
+  direction: Direction,
+  ending: Ending,
+) -> List<List<u8>> {
+  if ending == :stuck { [stuck_line(code, machine, direction)] } else { [] }
+}
+
+spec fn unpaired_lines(code: [Instruction], addresses: [Size]) -> List<List<u8>> {
+  addresses.map(address => unpaired_line(code, address))
+}
+
+spec fn uncleared_lines(machine: Machine, cells: [Cell]) -> List<List<u8>> {
+  cells.map(cell => uncleared_line(machine, cell))
+}
+
+spec fn summary_line(direction: Direction, steps: Int, ending: Ending) -> List<u8> {
+  outcome = match (ending, direction) {
+    (:paused, _) => "paused"
+    (:stuck, _) => "got stuck"
+    (:finished, :forward) => "reached the end"
+    (:finished, :backward) => "reached the start"
+  }
+
+  noun = if steps == 1 { " step " } else { " steps " }
+  "# ran " + decimal_with_commas(steps) + noun + direction.name + ", and " + outcome
+}
+
+pub spec fn stuck_line(code: [Instruction], machine: Machine, direction: Direction) -> List<u8> {
+  (from, to) = (described(code, machine.pc - machine.jump), described(code, machine.pc))
+  if direction == :forward {
+    "# mismatched pair: " + from + " jumped to " + to + ", which didn't cancel the jump"
+  } else {
+    "# mismatched pair: " + to + " needs a jump from " + from + ", which didn't make one"
+  }
+}
+
+pub spec fn unpaired_line(code: [Instruction], address: Int) -> List<u8> {
+  distance = if code.get(address) is some(branch) { branch.distance() } else { 0 }
+  (from, to) = (described(code, address), described(code, address + distance))
+  "# mismatched pair: " + from + " points to " + to + ", which doesn't point back"
+}
+
+pub spec fn uncleared_line(machine: Machine, cell: Cell) -> List<u8> {
+  "# scratch not cleared: " + cell_input(machine, cell)
+}
+
+spec fn last_line(verdict: Verdict) -> List<u8> {
+  if verdict.is_clean() { return "# clean" }
+  if verdict.has_faults() { "# not clean" } else { "# not finished" }
+}
+
+spec fn described(code: [Instruction], address: Int) -> List<u8> {
+  claim is_one_line(result)
+
+  instruction = code.get(address) else return signed_decimal(address) + " (outside the program)"
+  signed_decimal(address) + " (" + instruction.text() + ")"
+}
