@@ -78,8 +78,14 @@ proof fn name_is_read(cell: Cell) {
   }
 }
 
-proof fn cell_is_read(start: Machine, machine: Machine, cell: Cell) {
+pub proof fn cell_is_word(machine: Machine, cell: Cell) {
   claim is_word(cell_input(machine, cell))
+
+  name_is_read(cell)
+  number_is_read(machine.storage.get(cell))
+}
+
+proof fn cell_is_read(start: Machine, machine: Machine, cell: Cell) {
   claim assigned(start, cell_input(machine, cell))
     == with_cell(start, cell, machine.storage.get(cell))
 
@@ -164,23 +170,24 @@ proof fn comments_are_skipped(lines: [List<u8>]) {
   claim inputs_in(lines) == []
 }
 
+// Whether loading the text into a machine whose cells are all 0 gives exactly this one.
+pub spec fn shows(text: [u8], machine: Machine) -> Bool {
+  every blank: Machine {
+    if blank.storage == Storage.new() { after_loading(blank, text) == machine }
+  }
+}
+
 // Loading what was printed, with any comments after it, gives back every bit.
-pub proof fn state_reads_back(
-  blank: Machine,
-  machine: Machine,
-  code: [Instruction],
-  comments: [List<u8>],
-) {
-  require every cell: Cell { blank.storage.get(cell) == 0 }
+pub proof fn state_reads_back(machine: Machine, code: [Instruction], comments: [List<u8>]) {
   require every line in comments { is_comment(line) }
-  claim joined(state_lines(machine, code) + comments).line_list()
-    == state_lines(machine, code) + comments
-  claim after_loading(blank, joined(state_lines(machine, code) + comments)) == machine
+
+  lines = state_lines(machine, code) + comments
+  claim joined(lines).line_list() == lines and shows(joined(lines), machine)
+  claim every line in state_lines(machine, code) { not is_comment(line) }
 
   cells = shown_cells(machine, code)
-  lines = state_lines(machine, code) + comments
   prove every cell in cells { is_word(cell_input(machine, cell)) } by {
-    cell_is_read(blank, machine, cell)
+    cell_is_word(machine, cell)
   }
 
   position_splits(machine)
@@ -193,5 +200,9 @@ pub proof fn state_reads_back(
   prove is_pc(inputs_in(lines)[cells.size])
   prove joined(lines)[0] == lines[0][0]
   prove lines[0][0] < 128
-  inputs_are_read(blank, machine, cells)
+  prove every blank: Machine {
+    if blank.storage == Storage.new() { assigned_all(blank, inputs_in(lines)) == machine }
+  } by {
+    inputs_are_read(blank, machine, cells)
+  }
 }

@@ -8,10 +8,11 @@ pub spec fn report_text(
   steps: Int,
   verdict: Verdict,
 ) -> [u8] {
-  joined(state_lines(machine, program.code) + comments(program, machine, direction, steps, verdict))
+  comments = details(program, machine, direction, steps, verdict) + [last_line(verdict)]
+  joined(state_lines(machine, program.code) + comments)
 }
 
-spec fn comments(
+spec fn details(
   program: Program,
   machine: Machine,
   direction: Direction,
@@ -22,7 +23,6 @@ spec fn comments(
     + stuck_lines(program.code, machine, direction, verdict.ending)
     + unpaired_lines(program.code, verdict.unpaired)
     + uncleared_lines(machine, verdict.uncleared)
-    + [last_line(verdict)]
 }
 
 spec fn stuck_lines(
@@ -84,3 +84,46 @@ spec fn described(code: [Instruction], address: Int) -> List<u8> {
   instruction = code.get(address) else return signed_decimal(address) + " (outside the program)"
   signed_decimal(address) + " (" + instruction.text() + ")"
 }
+
+// What someone who has only the printed text can rely on.
+pub proof fn report_is_readable(
+  program: Program,
+  machine: Machine,
+  direction: Direction,
+  steps: Int,
+  verdict: Verdict,
+) {
+  text = report_text(program, machine, direction, steps, verdict)
+  lines = text.line_list()
+  claim shows(text, machine)
+  claim lines.has("# clean") == verdict.is_clean()
+  claim lines.has("# not clean") == verdict.has_faults()
+  claim every cell in verdict.uncleared { lines.has(uncleared_line(machine, cell)) }
+  claim every address in verdict.unpaired { lines.has(unpaired_line(program.code, address)) }
+  claim if verdict.ending == :stuck { lines.has(stuck_line(program.code, machine, direction)) }
+
+  notes = details(program, machine, direction, steps, verdict)
+  details_are_comments(program, machine, direction, steps, verdict)
+  state_reads_back(machine, program.code, notes + [last_line(verdict)])
+  prove lines == state_lines(machine, program.code) + notes + [last_line(verdict)]
+}
+
+proof fn details_are_comments(
+  program: Program,
+  machine: Machine,
+  direction: Direction,
+  steps: Int,
+  verdict: Verdict,
+) {
+  claim every line in details(program, machine, direction, steps, verdict) { is_detail(line) }
+
+  prove is_detail(summary_line(direction, steps, verdict.ending))
+  prove is_detail(stuck_line(program.code, machine, direction))
+  prove every address in verdict.unpaired { is_detail(unpaired_line(program.code, address)) }
+  prove every cell in verdict.uncleared { is_detail(uncleared_line(machine, cell)) } by {
+    states.cell_is_word(machine, cell)
+  }
+}
+
+// A comment that's too long to be taken for the last line.
+spec fn is_detail(line: [u8]) -> Bool { is_comment(line) and line.size > "# not clean".size }

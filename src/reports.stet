@@ -4,9 +4,9 @@ part report_lines
 import ./instructions { Instruction }
 import ./machine { Direction, Machine }
 import ./programs { Program }
-import ./states { cell_input, state_lines }
+import ./states { cell_input, shows, state_lines, state_reads_back }
 import ./storage { Cell }
-import ./texts { is_one_line, joined }
+import ./texts { is_comment, is_one_line, joined }
 import ./verdicts { Ending, Verdict }
 
 pub fn render(

@@ -5,7 +5,7 @@ part printing, reading
 import ./instructions { Instruction, register_count }
 import ./texts { is_comment, is_one_line, is_word, joined, lines_split_again, word_splits_off }
 import ./machine { Address, Idle, Jump, Machine, max_steps }
-import ./storage { Cell, memory_size }
+import ./storage { Cell, Storage, memory_size }
 import ./syntax { cell_named, decimal_in }
 
 pub type BadState =
