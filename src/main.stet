@@ -5,11 +5,9 @@ import cli
 import io
 import system
 import ./assembler
-import ./machine { Direction, Machine, Steps, max_steps }
+import ./machine { Direction, Steps }
 import ./programs { Program }
-import ./reports
-import ./states
-import ./verdicts
+import ./runs { Request, StateFile }
 
 // Emulates a processor that can run backward.
 type Command =
@@ -46,21 +44,9 @@ fn read_program(file: cli.File) -> Program {
   programs.decode(bytes) catch e { fail refusal("{file.text()}: {e.text()}") }
 }
 
-fn load_state(edit machine: Machine, file: cli.FileOrDash) {
+fn read_state(file: cli.FileOrDash) -> StateFile {
   bytes = io.reader_or_stdin(file.path()).read_all() catch e { fail refusal("{e.unquoted()}") }
-  text = bytes.utf8() else fail refusal("{file.text()}: the state isn't text")
-  states.load(edit machine, text) catch e { fail refusal("{file.text()}: {e.text()}") }
-}
-
-fn starting_machine(options: Run, program: Program, direction: Direction) -> Machine {
-  var machine = Machine.new(program.code, direction)
-  if options.state is some(file) { load_state(edit machine, file) }
-  for input in options.inputs {
-    states.assign(edit machine, input) catch e { fail refusal(e.text()) }
-  }
-
-  states.check(machine, program.code) catch e { fail refusal(e.text()) }
-  machine
+  StateFile { name: file.text(), bytes }
 }
 
 fn print(output: [u8]) {
@@ -71,20 +57,11 @@ fn print(output: [u8]) {
 
 fn run(options: Run, direction: Direction) -> Exit {
   program = read_program(options.program)
-  var machine = starting_machine(options, program, direction)
-  steps = if options.steps is some(count) {
-    machine.run(program.code, direction, count) catch _ {
-      fail refusal("idle can't count more than {max_steps} steps")
-    }
-
-    count
-  } else {
-    machine.advance(program.code, direction, max_steps)
-  }
-
-  verdict = verdicts.judge(program, machine, direction)
-  print(reports.render(program, machine, direction, steps, verdict))
-  if verdict.has_faults() { :not_clean } else { :ok }
+  state = if options.state is some(file) { some(read_state(file)) } else { none }
+  request = Request { direction, state, inputs: options.inputs, steps: options.steps }
+  outcome = runs.perform(program, request) catch e { fail refusal(e.text()) }
+  print(outcome.report)
+  if outcome.has_faults { :not_clean } else { :ok }
 }
 
 fn assemble(file: cli.File) -> Exit {

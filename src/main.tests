@@ -2,6 +2,7 @@
 import sim
 import server/scenarios { CommandResult, run_command, start_command, write_file }
 import ./instructions { Instruction }
+import ./machine { max_steps }
 import ./model { Line, Model, unpaired_lines }
 import ./samples
 
@@ -221,6 +222,10 @@ test "what's refused prints no state" with scenarios {
       == refused("-: the state has no pc, so it's empty or incomplete")
     expect run_command("forward p r1=x")
       == refused("r1=x: the value isn't a number, or doesn't fit")
+    expect run_command("forward p -s -", input: "pc=0 q=1")
+      == refused("-: q=1: expected NAME=VALUE, for r0 to r15, m0 to m65535, pc, jump or idle")
+    expect run_command("forward p idle=1")
+      == refused("idle has to be 0, since the program isn't blocked in this state")
     expect run_command("forward p pc=4") == refused("pc is outside the program")
     expect run_command("forward p pc=3 idle=1 -n {max_steps}")
       == refused("idle can't count more than {max_steps} steps")
