@@ -169,6 +169,7 @@ pub fn Machine.advance(
   claim @state() == after((old self).state(), code, direction, result)
   claim result == limit
     or (result < limit and @is_blocked(code, direction) and direction.sign * @idle >= 0)
+  claim direction.sign * @idle <= max(direction.sign * old @idle, 0)
   claim if (old self).is_valid(code) { @is_valid(code) } by {
     run_stays_valid((old self).state(), code, direction, result)
   }

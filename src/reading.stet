@@ -15,7 +15,7 @@ spec fn inputs_on(line: [u8]) -> List<List<u8>> { line.cut('#').0.word_list() }
 
 spec fn inputs_in(lines: [List<u8>]) -> List<List<u8>> { lines.flat_map(line => inputs_on(line)) }
 
-spec fn assigned_all(machine: Machine, inputs: [List<u8>]) -> Machine? {
+pub spec fn assigned_all(machine: Machine, inputs: [List<u8>]) -> Machine? {
   first = inputs.first() else return machine
   assigned_all(try assigned(machine, first), inputs[1..])
 }

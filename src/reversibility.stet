@@ -69,6 +69,17 @@ spec fn after(state: State, code: [Instruction], direction: Direction, steps: In
   }
 }
 
+// Whether this is where single steps lead from `start`.
+pub spec fn Machine.is_after(
+  self,
+  start: Machine,
+  code: [Instruction],
+  direction: Direction,
+  steps: Int,
+) -> Bool {
+  @state() == after(start.state(), code, direction, steps)
+}
+
 // The state, between jumps, in which the next instruction is the one at this address.
 spec fn facing(storage: Storage, address: Int, direction: Direction) -> State {
   State { storage, pc: if direction == :forward { address } else { address + 1 }, jump: 0, idle: 0 }

@@ -1,9 +1,12 @@
 // A whole run, from what the command was given to what it prints.
+part promises
+
 import ./machine { Direction, Machine, Steps, max_steps }
 import ./programs { Program }
-import ./reports
-import ./states { BadState }
-import ./verdicts
+import ./reports { report_is_readable, stuck_line, uncleared_line, unpaired_line }
+import ./states { BadState, after_loading, assigned_all, shows }
+import ./storage { Cell, Storage }
+import ./verdicts { is_cleared, is_declared, is_unpaired }
 
 pub data StateFile { name: Text, bytes: List<u8> }
 
@@ -34,13 +37,22 @@ pub Refusal is Shown {
 }
 
 fn starting_machine(program: Program, request: Request) -> Machine fails Refusal {
+  claim if succeeds { result.is_valid(program.code) }
+  claim if requested_machine(program, request) is some(expected) {
+    if expected.is_valid(program.code) { succeeds and result == expected } else { fails }
+  }
+
   var machine = Machine.new(program.code, request.direction)
   if request.state is some(file) {
     text = file.bytes.utf8() else fail :not_text(file.name)
     states.load(edit machine, text) catch e { fail :bad_file(file.name, e) }
   }
 
-  for input in request.inputs {
+  for index, input in request.inputs {
+    invariant if requested_machine(program, request) is some(expected) {
+      assigned_all(machine, as_bytes(request.inputs)[index..]) == expected
+    }
+
     states.assign(edit machine, input) catch e { fail :bad_start(e) }
   }
 
@@ -49,6 +61,23 @@ fn starting_machine(program: Program, request: Request) -> Machine fails Refusal
 }
 
 pub fn perform(program: Program, request: Request) -> Outcome fails Refusal {
+  claim if starting_machine(program, request) returns start {
+    if overflows_idle(start, request) {
+      fails
+    } else {
+      succeeds and is_run_from(start, program, request, result)
+    }
+  } else {
+    fails
+  }
+
+  claim if succeeds {
+    shows(result.report, result.machine) and result.machine.is_valid(program.code)
+  }
+
+  claim if succeeds { is_judged_truly(program, request.direction, result) }
+  claim if succeeds { names_every_fault(program, request.direction, result) }
+
   direction = request.direction
   var machine = starting_machine(program, request)
   steps = if request.steps is some(count) {
@@ -60,5 +89,6 @@ pub fn perform(program: Program, request: Request) -> Outcome fails Refusal {
 
   verdict = verdicts.judge(program, machine, direction)
   report = reports.render(program, machine, direction, steps, verdict)
+  proof report_is_readable(program, machine, direction, steps, verdict)
   Outcome { machine, steps, report, has_faults: verdict.has_faults() }
 }

@@ -54,20 +54,20 @@ pub fn judge(program: Program, machine: Machine, direction: Direction) -> Verdic
   }
 }
 
-spec fn is_declared(scratch: Scratch, cell: Cell) -> Bool {
+pub spec fn is_declared(scratch: Scratch, cell: Cell) -> Bool {
   match cell {
     :register(number) => (scratch.registers >> number) % 2 == 1
     :word(address) => 0 <= Int(address) - scratch.first_word < scratch.word_count
   }
 }
 
-spec fn is_cleared(scratch: Scratch, storage: Storage) -> Bool {
+pub spec fn is_cleared(scratch: Scratch, storage: Storage) -> Bool {
   every cell: Cell {
     if is_declared(scratch, cell) { storage.get(cell) == 0 }
   }
 }
 
-spec fn is_unpaired(code: [Instruction], address: Int) -> Bool {
+pub spec fn is_unpaired(code: [Instruction], address: Int) -> Bool {
   if not (0 <= address < code.size and code[address].opcode.form.is_branch) { return false }
   target = address + code[address].distance()
   not (0 <= target < code.size

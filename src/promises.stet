@@ -1,0 +1,79 @@
+// What a run promises, in terms of the machine and the text that's printed. None of this runs.
+part of runs
+
+// Where the run should start, if its state and inputs are in plain decimal.
+spec fn requested_machine(program: Program, request: Request) -> Machine? {
+  pc = if request.direction == :forward { 0 } else { program.code.size }
+  blank = Machine { storage: Storage.new(), pc }
+  loaded = if request.state is some(file) {
+    after_loading(blank, try file.bytes.utf8())
+  } else {
+    some(blank)
+  }
+
+  assigned_all(try loaded, as_bytes(request.inputs))
+}
+
+spec fn as_bytes(texts: [Text]) -> List<List<u8>> { texts.map(text => text.bytes) }
+
+spec fn overflows_idle(start: Machine, request: Request) -> Bool {
+  request.steps is some(count) and request.direction.sign * start.idle + count >= 1 << 63
+}
+
+// It takes the steps that were asked for. If none were, it goes on for as long as it can.
+spec fn is_run_from(start: Machine, program: Program, request: Request, outcome: Outcome) -> Bool {
+  (machine, direction) = (outcome.machine, request.direction)
+  if not machine.is_after(start, program.code, direction, outcome.steps) { return false }
+  if request.steps is some(count) { return outcome.steps == count }
+  (has_stopped(program, machine, direction) or outcome.steps == (1 << 63) - 1)
+    and direction.sign * machine.idle <= max(direction.sign * start.idle, 0)
+}
+
+spec fn has_stopped(program: Program, machine: Machine, direction: Direction) -> Bool {
+  has_finished(program, machine, direction) or is_stuck(program, machine, direction)
+}
+
+spec fn has_finished(program: Program, machine: Machine, direction: Direction) -> Bool {
+  machine.jump == 0
+    and if direction == :forward {
+      machine.pc == program.code.size and machine.idle >= 0
+    } else {
+      machine.pc == 0 and machine.idle <= 0
+    }
+}
+
+spec fn is_stuck(program: Program, machine: Machine, direction: Direction) -> Bool {
+  machine.jump != 0
+    and direction.sign * machine.idle >= 0
+    and machine.is_blocked(program.code, direction)
+}
+
+spec fn is_judged_truly(program: Program, direction: Direction, outcome: Outcome) -> Bool {
+  (machine, lines) = (outcome.machine, outcome.report.bytes.line_list())
+  is_paired = every address in 0..program.code.size { not is_unpaired(program.code, address) }
+  is_finished = has_finished(program, machine, direction)
+  is_zero = is_cleared(program.scratch, machine.storage)
+
+  lines.has("# clean") == (is_finished and is_zero and is_paired)
+    and lines.has("# not clean") == outcome.has_faults
+    and outcome.has_faults
+      == (is_stuck(program, machine, direction) or not is_paired or (is_finished and not is_zero))
+}
+
+spec fn names_every_fault(program: Program, direction: Direction, outcome: Outcome) -> Bool {
+  (code, machine, lines) = (program.code, outcome.machine, outcome.report.bytes.line_list())
+  names_scratch = every cell: Cell {
+    if is_declared(program.scratch, cell) and machine.storage.get(cell) != 0 {
+      lines.has(uncleared_line(machine, cell))
+    }
+  }
+
+  names_branches = every address in 0..code.size {
+    if is_unpaired(code, address) { lines.has(unpaired_line(code, address)) }
+  }
+
+  names_branches
+    and (names_scratch or not has_stopped(program, machine, direction))
+    and (lines.has(stuck_line(code, machine, direction))
+      or not is_stuck(program, machine, direction))
+}
