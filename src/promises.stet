@@ -1,4 +1,5 @@
-// What a run promises, in terms of the machine and the text that's printed. None of this runs.
+// What a run promises, in terms of the machine and the text that's printed. The command runs
+// none of this.
 part of runs
 
 // Where the run should start, if its state and inputs are in plain decimal.
@@ -76,4 +77,20 @@ spec fn names_every_fault(program: Program, direction: Direction, outcome: Outco
     and (names_scratch or not has_stopped(program, machine, direction))
     and (lines.has(stuck_line(code, machine, direction))
       or not is_stuck(program, machine, direction))
+}
+
+// A second command, which has only what the first one printed, gets back to where that one began.
+pub fn second_command_undoes(program: Program, request: Request) -> Bool fails Refusal {
+  claim if perform(program, request) succeeds { succeeds and result }
+
+  start = starting_machine(program, request)
+  there = perform(program, request)
+  proof way_back_is_open(start, there.machine, program.code, request.direction, there.steps)
+  back = perform(program, Request {
+    direction: request.direction.opposite,
+    state: StateFile { name: "-", bytes: copy there.report.bytes },
+    steps: there.steps,
+  })
+
+  back.machine == start
 }

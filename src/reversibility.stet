@@ -150,6 +150,22 @@ proof fn run_stays_valid(state: State, code: [Instruction], direction: Direction
   if steps > 0 { run_stays_valid(state, code, direction, steps - 1) }
 }
 
+// A run can always be asked to go back, since that never takes `idle` past its limit.
+pub proof fn way_back_is_open(
+  start: Machine,
+  end: Machine,
+  code: [Instruction],
+  direction: Direction,
+  steps: Steps,
+) {
+  require start.is_valid(code), end.is_after(start, code, direction, steps)
+  claim start.is_after(end, code, direction.opposite, steps)
+  claim direction.opposite.sign * end.idle + steps <= max_steps
+
+  run_is_undone(start.state(), code, direction, steps)
+  if direction.opposite.sign * end.idle > 0 { idling(end.state(), code, direction.opposite, steps) }
+}
+
 // The rule itself, about the code that the command runs.
 pub fn round_trip_restores(
   start: Machine,

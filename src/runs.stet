@@ -1,7 +1,7 @@
 // A whole run, from what the command was given to what it prints.
 part promises
 
-import ./machine { Direction, Machine, Steps, max_steps }
+import ./machine { Direction, Machine, Steps, max_steps, way_back_is_open }
 import ./programs { Program }
 import ./reports { report_is_readable, stuck_line, uncleared_line, unpaired_line }
 import ./states { BadState, after_loading, assigned_all, shows }
