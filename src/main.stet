@@ -40,22 +40,59 @@ type Failure { exit: Exit, message: Text }
 fn refusal(message: Str) -> Failure { Failure { exit: :refused, message } }
 
 fn read_program(file: cli.File) -> Program {
+  claim if fails { io.read failed _ or programs.decode failed _ }
+  claim if succeeds {
+    any io.read(path, _) returned bytes {
+      path == file.path() and programs.decode(bytes) returns program and program == result
+    }
+  }
+
   bytes = io.read(file.path()) catch e { fail refusal("{e.unquoted()}") }
   programs.decode(bytes) catch e { fail refusal("{file.text()}: {e.text()}") }
 }
 
 fn read_state(file: cli.FileOrDash) -> StateFile {
+  claim if succeeds {
+    any io.Reader.read_all(_, _) returned bytes { result.bytes == bytes }
+  }
+
   bytes = io.reader_or_stdin(file.path()).read_all() catch e { fail refusal("{e.unquoted()}") }
   StateFile { name: file.text(), bytes }
 }
 
 fn print(output: [u8]) {
+  claim if succeeds { io.printed() == output }
+
   io.with_stdout(add => add(output)) catch e {
     fail Failure { exit: :output_lost, message: "the output is incomplete: {e.text()}" }
   }
 }
 
 fn run(options: Run, direction: Direction) -> Exit {
+  claim before read_program(file) { file == options.program }
+  claim before read_state(file) { options.state == file }
+  claim before runs.perform(program, request) {
+    (last read_program returned decoded and decoded == program)
+      and request.direction == direction
+      and request.inputs == options.inputs
+      and request.steps == options.steps
+      and if options.state is none {
+        request.state is none
+      } else {
+        last read_state returned state and request.state == state
+      }
+  }
+
+  claim if fails {
+    read_program failed _ or read_state failed _ or runs.perform failed _ or print failed _
+  }
+
+  claim if succeeds {
+    any runs.perform(_, _) returned outcome {
+      io.printed() == outcome.report.bytes and result.code == if outcome.has_faults { 1 } else { 0 }
+    }
+  }
+
   program = read_program(options.program)
   state = if options.state is some(file) { some(read_state(file)) } else { none }
   request = Request { direction, state, inputs: options.inputs, steps: options.steps }
@@ -72,6 +109,20 @@ fn assemble(file: cli.File) -> Exit {
 }
 
 fn main() -> u8 {
+  claim before run(options, direction) {
+    any cli.read<Command>(_, _, _, _, _) returned command {
+      command == if direction == :forward { :forward(options) } else { :backward(options) }
+    }
+  }
+
+  claim after cli.read<Command>(_, _, _, _, _) returned command {
+    run called or command is :assemble(_)
+  }
+
+  claim never uses Stdout except [run, assemble, cli.read, cli.report]
+  claim every run(_, _) returned exit { result == exit.code }
+  claim if run failed _ { result == 2 or result == 3 }
+
   command = cli.read<Command>("ebb") catch e { return cli.report(e) }
   exit = match command {
     :forward(options) => run(options, :forward)
