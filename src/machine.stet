@@ -9,7 +9,7 @@
 part reversibility
 
 import ./instructions { Instruction }
-import ./storage { Storage }
+import ./storage { Storage, applied }
 
 pub table Direction | sign: Int | opposite: Direction {
   forward           | 1         | :backward

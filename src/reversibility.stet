@@ -8,12 +8,6 @@ spec fn Machine.state(self) -> State {
   State { storage: @storage, pc: @pc, jump: @jump, idle: @idle }
 }
 
-spec fn applied(storage: Storage, instruction: Instruction) -> Storage {
-  var changed = storage
-  changed.apply(instruction)
-  changed
-}
-
 spec fn moves_by(jump: Int) -> Int {
   if jump == 0 { 1 } else { jump }
 }

@@ -1,5 +1,7 @@
 // The registers and the data memory, and what each instruction does to them.
-import ./instructions { Instruction, Register, register_count }
+part effects
+
+import ./instructions { Instruction, Opcode, Register, destroys_information, register_count }
 
 // There are 16 address lines, so only the low half of a register chooses a word.
 pub const memory_size = 1 << 16
