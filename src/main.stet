@@ -35,7 +35,7 @@ table Exit    | code: u8 {
   output_lost | 3
 }
 
-type Failure { exit: Exit, message: Text }
+type Failure { exit: Exit, message: Text } where exit is :refused | :output_lost
 
 fn refusal(message: Str) -> Failure { Failure { exit: :refused, message } }
 
