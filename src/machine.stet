@@ -195,9 +195,7 @@ pub fn Machine.run(edit self, code: [Instruction], direction: Direction, steps: 
     @state() == after((old self).state(), code, direction, steps)
   }
 
-  claim if (old self).is_valid(code) { @is_valid(code) } by {
-    run_stays_valid((old self).state(), code, direction, steps)
-  }
+  claim if (old self).is_valid(code) { @is_valid(code) }
 
   if direction.sign * @idle > max_steps - steps { fail IdleOverflow {} }
 

@@ -65,8 +65,6 @@ spec fn shown_words(machine: Machine, count: Int) -> List<Cell> {
 proof fn number_is_read(number: Int) {
   require -max_steps <= number <= max_steps
   claim decimal_in(signed_decimal(number)) == number and is_word(signed_decimal(number))
-
-  number_reads_back(if number < 0 { -number } else { number }, 0)
 }
 
 proof fn name_is_read(cell: Cell) {
@@ -78,20 +76,13 @@ proof fn name_is_read(cell: Cell) {
   }
 }
 
-pub proof fn cell_is_word(machine: Machine, cell: Cell) {
-  claim is_word(cell_input(machine, cell))
-
-  name_is_read(cell)
-  number_is_read(machine.storage.get(cell))
-}
+proof fn cell_is_word(machine: Machine, cell: Cell) { claim is_word(cell_input(machine, cell)) }
 
 proof fn cell_is_read(start: Machine, machine: Machine, cell: Cell) {
   claim assigned(start, cell_input(machine, cell))
     == with_cell(start, cell, machine.storage.get(cell))
 
   name_is_read(cell)
-  number_is_read(machine.storage.get(cell))
-  cut_join(name_of(cell), '=', signed_decimal(machine.storage.get(cell)))
 }
 
 proof fn position_splits(machine: Machine) {
@@ -156,7 +147,7 @@ proof fn words_are_inputs(lines: [List<u8>]) {
 
   if lines.size > 0 {
     word_splits_off(lines[0], [])
-    prove inputs_on(lines[0]) == [lines[0]] by { cut_join(lines[0], '#', []) }
+    prove inputs_on(lines[0]) == [lines[0]]
     words_are_inputs(lines[1..])
   }
 }

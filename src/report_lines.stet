@@ -117,12 +117,7 @@ proof fn details_are_comments(
 ) {
   claim every line in details(program, machine, direction, steps, verdict) { is_detail(line) }
 
-  prove is_detail(summary_line(direction, steps, verdict.ending))
-  prove is_detail(stuck_line(program.code, machine, direction))
   prove every address in verdict.unpaired { is_detail(unpaired_line(program.code, address)) }
-  prove every cell in verdict.uncleared { is_detail(uncleared_line(machine, cell)) } by {
-    states.cell_is_word(machine, cell)
-  }
 }
 
 // A comment that's too long to be taken for the last line.

@@ -140,7 +140,6 @@ proof fn run_stays_valid(state: State, code: [Instruction], direction: Direction
   claim inside(after(state, code, direction, steps), code)
   claim consistent(after(state, code, direction, steps), code)
 
-  run_is_undone(state, code, direction, steps)
   if steps > 0 { run_stays_valid(state, code, direction, steps - 1) }
 }
 

@@ -19,7 +19,6 @@ pub proof fn lines_split_again(lines: [List<u8>]) {
   if lines.size > 0 {
     lines_split_again(lines[1..])
     prove joined(lines) == lines[0] + "\n" + joined(lines[1..])
-    prove joined(lines).find_or_end('\n') == lines[0].size
   }
 }
 
