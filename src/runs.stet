@@ -3,7 +3,7 @@ part promises
 
 import ./machine { Direction, Machine, Steps, max_steps, way_back_is_open }
 import ./programs { Program }
-import ./reports { report_is_readable, stuck_line, uncleared_line, unpaired_line }
+import ./reports { report_is_readable, report_text, stuck_line, uncleared_line, unpaired_line }
 import ./states { BadState, after_loading, assigned_all, shows }
 import ./storage { Cell, Storage }
 import ./verdicts { is_cleared, is_declared, is_unpaired }
@@ -73,6 +73,11 @@ pub fn perform(program: Program, request: Request) -> Outcome fails Refusal {
 
   claim if succeeds {
     shows(result.report, result.machine) and result.machine.is_valid(program.code)
+  }
+
+  claim if succeeds {
+    verdict = verdicts.judge(program, result.machine, request.direction)
+    result.report == report_text(program, result.machine, request.direction, result.steps, verdict)
   }
 
   claim if succeeds { is_judged_truly(program, request.direction, result) }
