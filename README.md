@@ -75,14 +75,37 @@ There are 16 registers, `r0` to `r15`, and 65,536 words of memory, `m0` to `m655
 In assembly language, `#` begins a comment and `name:` is a label. `scratch r3, r4, m100..m115` declares scratch registers, and at most one block of scratch memory. The bytes of a program are described at the top of [src/programs.stet](src/programs.stet).
 
 ## What's proved
+**Undoing a run**
 - Every instruction's inverse restores all the registers and memory.
-- From any state that the command accepts, N steps in one direction and then N in the other restore every bit. The one run that's refused is one that would take `idle` past 2^63 - 1.
+- From any state that the command accepts, N steps in one direction and then N in the other restore every bit. The one run that's refused is one that would take `idle` past 2^63 - 1, and the way back never is.
+- That holds across two commands too. Whatever a run prints is accepted as a `--state`, and reads back exactly, so going the other way for as many steps ends where the first run began.
+
+**Running**
+- Each instruction computes what the table says, and each branch is taken when it says.
+- A run starts from the state and inputs that it's given, if their numbers are in plain decimal.
+- It takes exactly `--steps` steps. Without that, it doesn't idle, and it only pauses after 2^63 - 1 steps.
 - Taking steps allocates no memory, and the fast loop ends in the same state as single steps would.
-- A run is judged clean exactly if it finished, all its declared scratch is 0, and every branch's target points back. A run that stops at an uncancelled jump is judged stuck. Every branch without a partner is listed, and so is every uncleared scratch cell unless the run is paused.
-- If a program is accepted, its instructions and scratch are just the ones in its file, and none of them is of a kind that's refused above.
+
+**The report**
+- It has the line `# clean` exactly if the run reached the end (or, going backward, the start), all its declared scratch is 0, and every branch's target points back.
+- It has a line for the uncancelled jump that a run is stuck at, for every branch without a partner, and, unless the run is paused, for every uncleared scratch cell.
+- If it has any of those, it says `# not clean` and the exit code is 1. Otherwise the exit code is 0. A run that's refused, or whose output is lost, exits with 2 or 3.
+- A run prints that report, and nothing else, on standard output.
+
+**Programs**
+- A program is accepted exactly if it's well formed, with the table's opcodes, and has none of the instructions that are refused above. Its instructions and scratch are then just the ones in its file.
+- Each instruction that's refused for destroying information really does take two different states to the same one.
 - No program or input can crash the tool, short of running out of memory.
 
+### Where the proofs stop
+They begin at the options that the command-line library has parsed and the bytes that were read, and end at the bytes that are handed to standard output and the code that `main` returns. If a pipe's reader goes away, as with `| head`, the runtime ends the tool with 141 instead. The proofs trust Stet's compiler and libraries.
+
+The claims state this page again in Stet, and it's for a reader to see that they agree with it: [src/format.stet](src/format.stet) has a program's bytes, [src/effects.stet](src/effects.stet) the instructions, [src/reversibility.stet](src/reversibility.stet) a step, and [src/promises.stet](src/promises.stet) a whole run. No rule above is left to a check at run time.
+
 ## What's only tested
-- That each instruction does what the table says. It's compared with a plain model, and with the cipher's published test vector.
-- That each refused instruction really does destroy information, and that every well-formed program is accepted.
-- Printing the verdict, printing a state and reading it back, the exit codes, and the assembler.
+- The assembler, and the bytes that it writes. Each opcode is compared with bytes that were written out by hand.
+- Reading the command line, and opening the file that `--state` names.
+- Inputs that are in hex, that have a `+`, or that give a cell a negative value, and refusing a state or an input that can't be read.
+- How an instruction is spelled in a report, the words of a refusal, and which of 2 and 3 a failure exits with.
+
+The tests also compare runs, reports and exit codes with a plain model, and the cipher with its published test vector. The speed, and the memory of the command as a whole, were only measured by hand.
