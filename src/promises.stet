@@ -86,11 +86,24 @@ pub fn second_command_undoes(program: Program, request: Request) -> Bool fails R
   start = starting_machine(program, request)
   there = perform(program, request)
   proof way_back_is_open(start, there.machine, program.code, request.direction, there.steps)
-  back = perform(program, Request {
+  undo = Request {
     direction: request.direction.opposite,
     state: StateFile { name: "-", bytes: copy there.report.bytes },
     steps: there.steps,
-  })
+  }
 
-  back.machine == start
+  // The second command starts from the very machine that the first one ended with.
+  proof printed_state_is_requested(program, undo, there.report, there.machine)
+  perform(program, undo).machine == start
+}
+
+proof fn printed_state_is_requested(
+  program: Program,
+  request: Request,
+  report: Str,
+  machine: Machine,
+) {
+  require request.state is some(file) and file.bytes == report.bytes
+  require request.inputs.is_empty(), shows(report, machine)
+  claim requested_machine(program, request) == machine
 }
