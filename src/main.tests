@@ -284,6 +284,15 @@ test "the examples" with scenarios {
   })
 }
 
+test "a state that's cut short in its last line is refused" with scenarios {
+  with_examples(() => {
+    state = run_command("forward speck r1=1 r2=2 -n 12").stdout
+    expect state.contains("\npc=12 ")
+    expect run_command("forward speck -s -", input: state.cut_text("\npc=").0 + "\npc=1")
+      == refused("-: the line with pc has no newline, so the state may have been cut short")
+  })
+}
+
 test "the cipher agrees with its published test vector" with scenarios {
   key = "r3={0x0302_0100} r4={0x0b0a_0908} r5={0x1312_1110} r6={0x1b1a_1918} r7=0 r8=0"
   plain = "r1={0x3b72_6574} r2={0x7475_432d} {key}"
