@@ -15,17 +15,33 @@ test "a state shows what isn't 0, and the registers that the program uses" {
     == "r1=7\nr2=0\nr9=4\nm16=4294967295\npc=1 jump=0 idle=2\n"
 }
 
-test "any state is read back exactly" (
-  cells: List<(Cell, u32)>,
-  pc: Address,
-  jump: Jump,
-  idle: Idle,
-) {
-  var original = Machine { ..Machine.new(code, :forward), pc, jump, idle }
-  for (cell, value) in cells { original.storage.set(cell, value) }
-  var reread = Machine.new(code, :backward)
-  load(edit reread, render(original, code))
-  expect reread == original
+data Sample { cells: List<(Cell, u32)>, pc: Address, jump: Jump, idle: Idle }
+
+fn Sample.machine(self) -> Machine {
+  var machine = Machine { ..Machine.new(code, :forward), pc: @pc, jump: @jump, idle: @idle }
+  for (cell, value) in @cells { machine.storage.set(cell, value) }
+  machine
+}
+
+// This is none if the text is refused.
+fn reread(text: Str) -> Machine? {
+  var machine = Machine.new(code, :backward)
+  load(edit machine, text) catch _ { return none }
+  machine
+}
+
+test "any state is read back exactly" (sample: Sample) {
+  original = sample.machine()
+  expect reread(render(original, code)) == original
+}
+
+test "a report that's cut short is refused, unless it still has all of its state" (sample: Sample) {
+  original = sample.machine()
+  state = render(original, code)
+  report = state + "# clean\n"
+  for size in 0..=report.size {
+    expect reread(report.first_bytes(size)) == if size < state.size { none } else { some(original) }
+  }
 }
 
 test "any state that a run reaches is accepted" (direction: Direction, steps: u8) {
