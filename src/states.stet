@@ -12,6 +12,7 @@ pub type BadState =
   | unknown_name(Text)
   | bad_value(Text)
   | no_pc
+  | cut_short
   | outside_program
   | idle_but_not_blocked
 
@@ -22,6 +23,7 @@ pub BadState is Shown {
         "{input}: expected NAME=VALUE, for r0 to r15, m0 to m65535, pc, jump or idle"
       :bad_value(input) => "{input}: the value isn't a number, or doesn't fit"
       :no_pc => "the state has no pc, so it's empty or incomplete"
+      :cut_short => "the line with pc has no newline, so the state may have been cut short"
       :outside_program => "pc is outside the program"
       :idle_but_not_blocked => "idle has to be 0, since the program isn't blocked in this state"
     }
@@ -83,6 +85,16 @@ pub fn load(edit machine: Machine, text: Str) fails BadState {
   }
 
   if not has_pc { fail :no_pc }
+  if is_cut_short(text) { fail :cut_short }
+}
+
+// A printed state ends with a line such as "pc=12 jump=3 idle=0". A part of that can look like a
+// whole state, so only the newline shows that it's all there.
+fn is_cut_short(text: Str) -> Bool {
+  claim result == ends_in_open_pc_line(text)
+
+  (before, after) = text.cut_last('\n')
+  (after else before).starts_with("pc=")
 }
 
 pub fn assign(edit machine: Machine, input: Str) fails BadState {
