@@ -293,6 +293,17 @@ test "a state that's cut short in its last line is refused" with scenarios {
   })
 }
 
+test "a file that two runs added their states to is refused" with scenarios {
+  with_examples(() => {
+    first = run_command("forward totals r1=2 m0=1 m1=-1 -n 0").stdout
+    second = run_command("forward totals -s -", input: first).stdout
+    expect first.contains("m1=") and not second.contains("m1=")
+    write_file("log", first + second)
+    expect run_command("backward totals -s log")
+      == refused("log: pc is given twice, so there's more than one state")
+  })
+}
+
 test "the cipher agrees with its published test vector" with scenarios {
   key = "r3={0x0302_0100} r4={0x0b0a_0908} r5={0x1312_1110} r6={0x1b1a_1918} r7=0 r8=0"
   plain = "r1={0x3b72_6574} r2={0x7475_432d} {key}"
