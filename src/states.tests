@@ -44,6 +44,16 @@ test "a report that's cut short is refused, unless it still has all of its state
   }
 }
 
+test "several states in one text are never blended into one that wasn't printed" (
+  states: List<Sample>,
+  has_comments: Bool,
+) {
+  printed = states.map(sample => sample.machine())
+  text =
+    printed.map(machine => render(machine, code)).join(if has_comments { "# clean\n" } else { "" })
+  if reread(text) is some(machine) { expect printed.has(machine) }
+}
+
 test "any state that a run reaches is accepted" (direction: Direction, steps: u8) {
   sample = samples.any_code()
   var machine = Machine.new(sample, direction)
