@@ -18,7 +18,7 @@ SPEC.md is a short brief, so the instruction set and the formats are ours. These
 
 ## Other rules
 - A state shows the cells that aren't 0, and the registers that the program uses.
-- A `--state` has to have a `pc`, so that the empty output of a refused run isn't taken for a state. Inputs override it, and of two inputs with one name the last wins.
+- A `--state` has to have exactly one `pc`, so that the empty output of a refused run isn't taken for a state, and two runs' states aren't blended. Inputs override it, and of two inputs with one name the last wins.
 - If a `--state`'s last line begins with `pc=`, it has to end with a newline. Otherwise a state that was cut short, as from `pc=12` to `pc=1`, would pass for a whole one.
 - A state is refused if `pc` is outside the program (unless it's in a jump with one end inside), or if `idle` isn't 0 where the machine could have moved.
 - Scratch may start out nonzero, so that a run that wasn't clean can be undone.

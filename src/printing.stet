@@ -141,6 +141,14 @@ proof fn inputs_are_read(start: Machine, machine: Machine, cells: [Cell]) {
   }
 }
 
+proof fn pc_is_given_once(machine: Machine, cells: [Cell]) {
+  claim (cell_inputs(machine, cells) + position_inputs(machine)).count(is_pc) == 1
+
+  prove every cell in cells { not is_pc(cell_input(machine, cell)) }
+  prove cell_inputs(machine, cells).count(is_pc) == 0
+  prove position_inputs(machine).count(is_pc) == 1
+}
+
 proof fn words_are_inputs(lines: [List<u8>]) {
   require every line in lines { is_word(line) }
   claim inputs_in(lines) == lines
@@ -188,7 +196,7 @@ pub proof fn state_reads_back(machine: Machine, code: [Instruction], comments: [
   inputs_add_up(cell_inputs(machine, cells), [position_line(machine)])
   inputs_add_up(state_lines(machine, code), comments)
   prove inputs_in(lines) == cell_inputs(machine, cells) + position_inputs(machine)
-  prove is_pc(inputs_in(lines)[cells.size])
+  pc_is_given_once(machine, cells)
   prove joined(lines)[0] == lines[0][0]
   prove lines[0][0] < 128
   prove every blank: Machine {

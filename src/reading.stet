@@ -5,7 +5,7 @@ part of states
 // The machine after loading this text into it.
 pub spec fn after_loading(machine: Machine, text: [u8]) -> Machine? {
   inputs = inputs_in(text.line_list())
-  if text.starts_with("\u{feff}") or not inputs.any(is_pc) or ends_in_open_pc_line(text) {
+  if text.starts_with("\u{feff}") or inputs.count(is_pc) != 1 or ends_in_open_pc_line(text) {
     return none
   }
 

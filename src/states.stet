@@ -12,6 +12,7 @@ pub type BadState =
   | unknown_name(Text)
   | bad_value(Text)
   | no_pc
+  | second_pc
   | cut_short
   | outside_program
   | idle_but_not_blocked
@@ -23,6 +24,7 @@ pub BadState is Shown {
         "{input}: expected NAME=VALUE, for r0 to r15, m0 to m65535, pc, jump or idle"
       :bad_value(input) => "{input}: the value isn't a number, or doesn't fit"
       :no_pc => "the state has no pc, so it's empty or incomplete"
+      :second_pc => "pc is given twice, so there's more than one state"
       :cut_short => "the line with pc has no newline, so the state may have been cut short"
       :outside_program => "pc is outside the program"
       :idle_but_not_blocked => "idle has to be 0, since the program isn't blocked in this state"
@@ -60,8 +62,8 @@ fn uses_register(instruction: Instruction, number: Int) -> Bool {
   (form.uses_a and instruction.a == number) or (form.uses_b and instruction.b == number)
 }
 
-// Reads what `render` wrote. It insists on a pc, or the empty output of a run that failed would
-// pass for a state of all zeros.
+// Reads what `render` wrote. It insists on exactly one pc. Otherwise the empty output of a run that
+// failed would pass for a state of all zeros, and two states would be blended into a third.
 pub fn load(edit machine: Machine, text: Str) fails BadState {
   claim if after_loading(old machine, text) is some(expected) { succeeds and machine == expected }
 
@@ -69,18 +71,22 @@ pub fn load(edit machine: Machine, text: Str) fails BadState {
   for index, line in text.lines() {
     invariant if after_loading(old machine, text) is some(expected) {
       assigned_all(machine, inputs_in(text.line_list()[index..])) == expected
-        and (has_pc or inputs_in(text.line_list()[index..]).any(is_pc))
+        and inputs_in(text.line_list()[index..]).count(is_pc) == if has_pc { 0 } else { 1 }
     }
 
     for input in syntax.without_comment(line).words() {
       invariant if after_loading(old machine, text) is some(expected) {
         assigned_all(machine, _rest.remaining() + inputs_in(text.line_list()[index + 1..]))
             == expected
-          and (has_pc or (_rest.remaining() + inputs_in(text.line_list()[index + 1..])).any(is_pc))
+          and (_rest.remaining() + inputs_in(text.line_list()[index + 1..])).count(is_pc)
+            == if has_pc { 0 } else { 1 }
       }
 
       assign(edit machine, input)
-      if input.starts_with("pc=") { has_pc = true }
+      if input.starts_with("pc=") {
+        if has_pc { fail :second_pc }
+        has_pc = true
+      }
     }
   }
 
