@@ -22,6 +22,10 @@ test "an instruction's text assembles to that instruction" (_seed: u64) {
   expect assemble(code.map(instruction => instruction.text()).join("\n")).code == code
 }
 
+test "a mistake in an operand is reported before a later one of another kind" {
+  expect listing("sub r1, r1\nmov r1, r2") == "line 1: sub r1, r1 would destroy information"
+}
+
 test listing {
   "\nsub r1, r1"        => "line 2: sub r1, r1 would destroy information"
   "mov r1, r2"          => "line 1: there's no instruction called mov"
