@@ -1,3 +1,4 @@
+import sim
 import ./samples
 
 fn listing(source: Str) -> Text {
@@ -24,6 +25,30 @@ test "an instruction's text assembles to that instruction" (_seed: u64) {
 
 test "a mistake in an operand is reported before a later one of another kind" {
   expect listing("sub r1, r1\nmov r1, r2") == "line 1: sub r1, r1 would destroy information"
+}
+
+const good_lines = ["", "add r1, r2", "scratch r1", "bra start", "bra end"]
+
+// Each of these is a mistake wherever it is, given a first line of "start: scratch m0".
+const bad_lines = [
+  "mov r1, r2", "start:", "1:", "scratch q", "scratch m1",
+  "add r1", "add r1, 5", "sub r1, r1", "bra nowhere",
+]
+
+test "of any mistakes, the first is reported just as if it were the only one" (
+  are_bad: List<Bool>,
+) {
+  var source = "start: scratch m0\n", with_first_only = copy source
+  for index, is_bad in are_bad {
+    line = if is_bad { sim.one_of(bad_lines) } else { sim.one_of(good_lines) }
+    source.add("{line}\n")
+    if not are_bad[..index].has(true) { with_first_only.add("{line}\n") }
+  }
+
+  expect listing(source + "end:") == listing(with_first_only + "end:")
+  if are_bad.find(true) is some(index) {
+    expect listing(source + "end:").starts_with("line {index + 2}: ")
+  }
 }
 
 test listing {
