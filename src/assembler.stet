@@ -40,13 +40,20 @@ type Outline { scratch: Scratch, labels: Map<Text, Size>, statements: List<State
 
 pub fn assemble(source: Str) -> Program fails Mistake {
   var outline = Outline { scratch: Scratch {}, labels: Map(), statements: [] }
+
+  // Reading goes on past a bad line, since an operand above it may be wrong too, and judging that
+  // takes all the labels.
+  var first_bad_line: Mistake? = none
   for index, line in source.lines() {
     line_number = index + 1
-    outline.read_line(line_number, line) catch problem { fail Mistake { line_number, problem } }
+    outline.read_line(line_number, line) catch problem {
+      if first_bad_line is none { first_bad_line = Mistake { line_number, problem } }
+    }
   }
 
   var code = List<Instruction>()
   for address, statement in outline.statements {
+    if first_bad_line is some(mistake) and mistake.line_number < statement.line_number { break }
     instruction = statement.resolve(address, outline.labels) catch problem {
       fail Mistake { line_number: statement.line_number, problem }
     }
@@ -54,6 +61,7 @@ pub fn assemble(source: Str) -> Program fails Mistake {
     code.push(instruction)
   }
 
+  if first_bad_line is some(mistake) { fail mistake }
   Program { scratch: outline.scratch, code }
 }
 
@@ -62,9 +70,11 @@ fn Outline.read_line(edit self, line_number: Int, line: Str) fails Problem {
 
   var rest = syntax.without_comment(line).trim()
   if rest.cut(':') is (label, some(after)) {
-    if not is_label(label) { fail :bad_operand(label, "a label") }
     if @labels.has(label) { fail :repeated_label(label) }
-    @labels[label] = @statements.size
+
+    // A label that's badly written is still defined, so that a branch to it isn't blamed.
+    @labels[label.trim()] = @statements.size
+    if not is_label(label) { fail :bad_operand(label, "a label") }
     rest = after.trim()
   }
 

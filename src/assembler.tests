@@ -27,6 +27,12 @@ test "a mistake in an operand is reported before a later one of another kind" {
   expect listing("sub r1, r1\nmov r1, r2") == "line 1: sub r1, r1 would destroy information"
 }
 
+test "a branch isn't blamed for a mistake on the line that it points to" {
+  expect listing("bra end\nend: mov r1") == "line 2: there's no instruction called mov"
+  expect listing("bra end-if\nend-if:") == "line 2: expected a label, but found 'end-if'"
+  expect listing("bra end\nend :") == "line 2: expected a label, but found 'end '"
+}
+
 const good_lines = ["", "add r1, r2", "scratch r1", "bra start", "bra end"]
 
 // Each of these is a mistake wherever it is, given a first line of "start: scratch m0".
