@@ -1,5 +1,5 @@
 // Judges a run. No history is kept, so the verdict depends only on the program and the final state.
-import ./instructions { Instruction, Register, register_count }
+import ./instructions { Instruction, Opcode, Register, register_count }
 import ./machine { Direction, Machine }
 import ./programs { Program, Scratch }
 import ./storage { Cell, Storage }
@@ -67,11 +67,16 @@ pub spec fn is_cleared(scratch: Scratch, storage: Storage) -> Bool {
   }
 }
 
+// These are listed again on purpose, so that a slip in the table of forms can't hide a branch.
+spec fn is_branch(opcode: Opcode) -> Bool {
+  opcode is :bra | :bz | :bnz | :beq | :bne | :blt | :bge
+}
+
 pub spec fn is_unpaired(code: [Instruction], address: Int) -> Bool {
-  if not (0 <= address < code.size and code[address].opcode.form.is_branch) { return false }
+  if not (0 <= address < code.size and is_branch(code[address].opcode)) { return false }
   target = address + code[address].distance()
   not (0 <= target < code.size
-    and code[target].opcode.form.is_branch
+    and is_branch(code[target].opcode)
     and target + code[target].distance() == address)
 }
 
