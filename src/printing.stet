@@ -67,22 +67,11 @@ proof fn number_is_read(number: Int) {
   claim decimal_in(signed_decimal(number)) == number and is_word(signed_decimal(number))
 }
 
-proof fn name_is_read(cell: Cell) {
-  claim cell_named(name_of(cell)) == cell and is_word(name_of(cell)) and not name_of(cell).has('=')
-
-  match cell {
-    :register(number) => number_reads_back(number, 0)
-    :word(address) => number_reads_back(address, 0)
-  }
-}
-
 proof fn cell_is_word(machine: Machine, cell: Cell) { claim is_word(cell_input(machine, cell)) }
 
 proof fn cell_is_read(start: Machine, machine: Machine, cell: Cell) {
   claim assigned(start, cell_input(machine, cell))
     == with_cell(start, cell, machine.storage.get(cell))
-
-  name_is_read(cell)
 }
 
 proof fn position_splits(machine: Machine) {
@@ -145,8 +134,6 @@ proof fn pc_is_given_once(machine: Machine, cells: [Cell]) {
   claim (cell_inputs(machine, cells) + position_inputs(machine)).count(is_pc) == 1
 
   prove every cell in cells { not is_pc(cell_input(machine, cell)) }
-  prove cell_inputs(machine, cells).count(is_pc) == 0
-  prove position_inputs(machine).count(is_pc) == 1
 }
 
 proof fn words_are_inputs(lines: [List<u8>]) {

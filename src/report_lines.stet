@@ -116,8 +116,6 @@ proof fn details_are_comments(
   verdict: Verdict,
 ) {
   claim every line in details(program, machine, direction, steps, verdict) { is_detail(line) }
-
-  prove every address in verdict.unpaired { is_detail(unpaired_line(program.code, address)) }
 }
 
 // A comment that's too long to be taken for the last line.
