@@ -46,7 +46,7 @@ examples/ also has running totals in memory, and a cipher that decrypts when it'
     ebb backward PROGRAM [NAME=VALUE...] [--steps N] [--state FILE]
     ebb assemble SOURCE > PROGRAM
 
-`forward` begins at the start of the program and `backward` at its end, with everything at 0. `--state` and the inputs change that. An input is `r1=5`, `m100=0xff`, `r2=-1`, or one of `pc`, `jump` and `idle`.
+`forward` begins at the start of the program and `backward` at its end, with everything at 0. `--state` and the inputs change that. An input is `r1=5`, `m100=0xff`, `r2=-1`, or one of `pc`, `jump` and `idle`. To write a state by hand, put inputs in a file, give `pc` exactly once, and end with a newline.
 
 A run goes as far as it can, or takes exactly `--steps` steps, up to 2^63 - 1. It's **clean** if it reached the end (or, going backward, the start), all declared scratch is 0, and no branch pair is mismatched. The exit code is 0 if it's clean or merely paused, 1 if it's not clean, 2 if the program or an input was refused, and 3 if output was lost.
 
@@ -104,8 +104,9 @@ The claims state this page again in Stet, and it's for a reader to see that they
 
 ## What's only tested
 - The assembler, and the bytes that it writes. Each opcode is compared with bytes that were written out by hand.
-- Reading the command line, and opening the file that `--state` names.
-- Inputs that are in hex, that have a `+`, or that give a cell a negative value, and refusing a state or an input that can't be read.
+- Reading the command line, and the file that `--state` names.
+- Inputs that are in hex, that have a `+`, or that give a cell a negative value.
+- Refusing a state or an input that can't be read, a printed state that's cut short, and a file with several states in it.
 - How an instruction is spelled in a report, the words of a refusal, and which of 2 and 3 a failure exits with.
 
 The tests also compare runs, reports and exit codes with a plain model, and the cipher with its published test vector. The speed, and the memory of the command as a whole, were only measured by hand.
