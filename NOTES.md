@@ -17,8 +17,12 @@ SPEC.md is a short brief, so the instruction set and the formats are ours. These
 2. An instruction that would destroy information is refused, before anything runs. One that wouldn't is accepted.
 3. A run is called clean only if all its declared scratch is zero at the end, and each scratch cell that isn't zero is named.
 4. A jump that its partner doesn't cancel is always reported, and that run is never called clean.
-5. A longer run takes no more memory, because no history is kept.
+5. A longer run takes no more memory, because no history is kept. Nor does a longer trace.
 6. The state that a run prints is the whole state, so another run can carry on from it in either direction.
+7. Watching never changes a run. Apart from the trace and the stop lines, the output and exit code are those of the plain run with `--steps` set to the count reported, and the whole output works as a `--state`.
+8. No stop is missed or invented, and no change is missing from a trace.
+9. A refused run prints nothing on standard output, not even a trace.
+10. A run without `--trace`, `--break` or `--watch` isn't slowed by them.
 
 ## Other rules
 - A state shows the cells that aren't 0, and the registers that the program uses.
@@ -31,3 +35,9 @@ SPEC.md is a short brief, so the instruction set and the formats are ours. These
 - A branch by a distance of 0 is its own partner, and does nothing.
 - Without `--steps`, a run never idles, and pauses after 2^63 - 1 steps.
 - Only a program's first refused instruction, or a source's first mistake, is reported.
+- A PROGRAM whose name ends in `.asm` is a source. It runs as its assembled bytes would, and the output gives each instruction's line.
+- `--trace` prints a line for each step and what it changed, and one for each unbroken stretch of idle steps, even if `idle` passes through 0 in it.
+- `--break` stops a run after the first step that leaves `pc` there, and `--watch` after the first that changes the cell. An idle step meets neither. The report lists the stops that the last step met.
+- A break's address is written as a value of `pc` is, so it may be in hex. A label after the last instruction names no instruction, so it's refused.
+- A watched block is written as in `scratch`, with its lower end first.
+- `--steps` takes commas only exactly as a report prints them, so `+1,504` and `01,504` are refused.
