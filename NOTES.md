@@ -1,16 +1,7 @@
 # Notes
 
 ## Open questions about the spec
-SPEC.md is a short brief, so the instruction set and the formats are ours. These choices are the ones that the owner may want to change.
-
-- **What do more steps do once a program has ended?** The processor idles, and counts those steps in one register, `idle`. Going the other way spends them first. If they were dropped, 1,000 steps forward and 1,000 back could pass the place where the run began.
-- **Does a run go on after a jump that isn't cancelled?** No. It stops there, with the jump still in the register, so that the student can see the state and run back from it.
-- **Is zeroed scratch enough to be called clean?** No. The run also has to reach the end of the program (the start, if it runs backward), and the program must have no mismatched branch pair.
-- **Is "scratch storage" more than registers?** We take it to be. There's a data memory, and a program may declare one block of it as scratch.
-- **Should a program's header give its length?** It doesn't, so a file that's cut short between two instructions runs as a shorter program, and can be called clean. A length would catch that, but it changes the format, and people who write the bytes by hand would have to keep it right.
-- **Should a state be tied to its program?** It isn't, so a student can mend a program and carry on from a saved state. But a state from another program is accepted too if its `pc` fits, and so is one that has lost lines above its `pc`, whose cells are then 0. A checksum would catch both, but an edited state would no longer match it.
-- **Should a paused run have its own exit code?** It exits with 0, as a clean one does, so a script that gives `--steps` has to look for `# clean`.
-- **Does a carriage return by itself end a line?** No, only LF and CR LF do. In a source that uses CR alone, the first comment swallows all the rest without a warning.
+None.
 
 ## Rules that must always hold
 1. Running forward and then backward by the same number of steps restores every bit, and so does the other order. It doesn't matter where the run began, or whether it met the program's end or a mismatched branch.

@@ -74,6 +74,16 @@ There are 16 registers, `r0` to `r15`, and 65,536 words of memory, `m0` to `m655
 
 In assembly language, `#` begins a comment and `name:` is a label. `scratch r3, r4, m100..m115` declares scratch registers, and at most one block of scratch memory. The bytes of a program are described at the top of [src/programs.stet](src/programs.stet).
 
+## Limits
+- **A run can't go past a jump that isn't cancelled.** It's stuck there, with the jump still in the register, so you can look at the state and run back from it.
+- **Steps past an end aren't dropped.** They're counted in `idle`, and a run the other way spends them before it undoes anything.
+- **Zeroed scratch isn't enough to be clean.** The run also has to finish, and every branch needs a partner, even one that's never taken.
+- **Only one block of memory can be scratch,** besides any of the registers.
+- **A paused run exits with 0,** as a clean one does. A script that may pause a run has to look for the line `# clean`.
+- **A program's bytes don't give their length.** A file that's cut short between two instructions runs as a shorter program, and can be called clean.
+- **A state isn't tied to its program,** so you can mend a program and carry on. But another program's state is accepted too if its `pc` fits, and so is one that has lost lines above its `pc`, whose cells are then 0.
+- **Only LF and CR LF end a line.** In a source that uses CR alone, the first comment swallows all the rest without a warning.
+
 ## What's proved
 **Undoing a run**
 - Every instruction's inverse restores all the registers and memory.
