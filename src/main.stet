@@ -16,7 +16,7 @@ type Command =
   | assemble(source: cli.File)  // turn assembly language into a program, on standard output
 
 data Run {
-  program: cli.File,
+  program: cli.File,       // a program's bytes, or a source whose name ends in .asm
   inputs: List<Text>,      // such as r1=5, m100=0xff or pc=3. Every other cell starts at 0
   steps: Steps?,           // take exactly N steps, instead of running to the end
   state: cli.FileOrDash?,  // start from what another run printed
@@ -40,6 +40,27 @@ type Failure { exit: Exit, message: Text } where exit is :refused | :output_lost
 fn refusal(message: Str) -> Failure { Failure { exit: :refused, message } }
 
 fn read_program(file: cli.File) -> Program {
+  claim if file.text().ends_with(".asm") {
+    read_bytes never called
+  } else {
+    read_source never called
+  }
+
+  claim if fails { read_source failed _ or read_bytes failed _ }
+  claim if succeeds {
+    (last read_source(source) returned program and source == file and program == result)
+      or (last read_bytes(bytes) returned program and bytes == file and program == result)
+  }
+
+  if file.text().ends_with(".asm") { read_source(file) } else { read_bytes(file) }
+}
+
+fn read_source(file: cli.File) -> Program {
+  source = io.read_text(file.path()) catch e { fail refusal("{e.unquoted()}") }
+  assembler.assemble(source) catch e { fail refusal("{file.text()}: {e.text()}") }
+}
+
+fn read_bytes(file: cli.File) -> Program {
   claim if fails { io.read failed _ or programs.decode failed _ }
   claim if succeeds {
     any io.read(path, _) returned bytes {
@@ -102,9 +123,7 @@ fn run(options: Run, direction: Direction) -> Exit {
 }
 
 fn assemble(file: cli.File) -> Exit {
-  source = io.read_text(file.path()) catch e { fail refusal("{e.unquoted()}") }
-  program = assembler.assemble(source) catch e { fail refusal("{file.text()}: {e.text()}") }
-  print(programs.encode(program))
+  print(programs.encode(read_source(file)))
   :ok
 }
 

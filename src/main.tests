@@ -245,6 +245,71 @@ test "assemble prints a program's bytes, or the first mistake" with scenarios {
   })
 }
 
+const sort_source = """
+  # Puts the smaller of r1 and r2 in r1.
+  # It can't always be clean.
+         scratch r3
+
+  if:    bge r2, r1, endif
+         swap r1, r2
+         xori r3, 1
+  endif: bz r3, if
+  """
+
+test "a source's instructions are described with their lines" with scenarios {
+  with_tool(() => {
+    write_file("sort.asm", sort_source)
+    expect lines_after("# mismatched pair: ", run_command("forward sort.asm r1=3 r2=5 r3=1")) == [
+      "0 (line 5: bge r2, r1, +3) jumped to 3 (line 8: bz r3, -3), which didn't cancel the jump",
+    ]
+    expect lines_after("# mismatched pair: ", run_command("backward sort.asm r1=5 r2=3")) == [
+      "3 (line 8: bz r3, -3) needs a jump from 0 (line 5: bge r2, r1, +3), which didn't make one",
+    ]
+
+    write_file("lone.asm", "top:\r\n\r\nbnz r1, +5")
+    expect lines_after("# mismatched pair: ", run_command("forward lone.asm"))
+      == ["0 (line 3: bnz r1, +5) points to 5 (outside the program), which doesn't point back"]
+  })
+}
+
+test "a source runs as its assembled bytes would" (direction: Direction, steps: u8) with scenarios {
+  with_tool(() => {
+    code = samples.any_code()
+    source = "scratch r1, m0..m3\n" + code.map(instruction => instruction.text()).join("\n")
+    write_file("p.asm", source)
+    write_file("p", programs.encode(assembler.assemble(source)))
+    options = "-n {steps} r1={samples.any_word()} m1={samples.any_word()}"
+
+    var expected = run_command("{direction.name} p {options}")
+    for address, instruction in code {
+      expected.stdout = expected.stdout.replace(
+        " {address} ({instruction})",
+        " {address} (line {address + 2}: {instruction})",
+      )
+    }
+
+    expect run_command("{direction.name} p.asm {options}") == expected
+  })
+}
+
+test "a source is refused as assemble refuses it" with scenarios {
+  with_tool(() => {
+    write_file("mistake.asm", "\nxor r1, r1")
+    write_file("bytes.asm", concat([header, conditional]))
+    name = each("mistake.asm", "bytes.asm", "missing.asm")
+    run = run_command("{each(Direction.all).name} {name}")
+    expect run.exit_code == 2 and run == run_command("assemble {name}")
+  })
+}
+
+test "only a name that ends in .asm is a source" with scenarios {
+  with_tool(() => {
+    name = each("p.asm.ebb", "pasm", "p.ASM")
+    write_file(name, concat([header, conditional]))
+    expect run_command("forward {name}") == run_command("forward p")
+  })
+}
+
 test "a reader that goes away ends the tool with 141" with scenarios {
   with_tool(() => {
     process = start_command("forward p")

@@ -27,7 +27,11 @@ pub data Scratch { registers: u16 = 0, first_word: u16 = 0, word_count: u32 = 0 
 
 pub fn Scratch.has_register(self, number: Register) -> Bool { (@registers >> number) & 1 == 1 }
 
-pub data Program { scratch: Scratch, code: List<Instruction> }
+pub data Program {
+  scratch: Scratch,
+  code: List<Instruction>,
+  line_numbers: List<Int> = [],  // One for each instruction of a source. Bytes have none.
+}
 
 pub type Refusal = not_a_program | scratch_outside_memory | bad_instruction(Size, Flaw)
 
@@ -80,6 +84,8 @@ pub fn decode(bytes: [u8]) -> Program fails Refusal {
       word_count: bytes.load_le32(8),
     }
   }
+
+  claim if succeeds { result.line_numbers.is_empty() }
 
   if bytes.size < header_size or not bytes.starts_with(magic) { fail :not_a_program }
   (first_word, word_count) = (bytes.load_le16(6), bytes.load_le32(8))

@@ -70,12 +70,12 @@ spec fn names_every_fault(program: Program, direction: Direction, outcome: Outco
   }
 
   names_branches = every address in 0..code.size {
-    if is_unpaired(code, address) { lines.has(unpaired_line(code, address)) }
+    if is_unpaired(code, address) { lines.has(unpaired_line(program, address)) }
   }
 
   names_branches
     and (names_scratch or not has_stopped(program, machine, direction))
-    and (lines.has(stuck_line(code, machine, direction))
+    and (lines.has(stuck_line(program, machine, direction))
       or not is_stuck(program, machine, direction))
 }
 

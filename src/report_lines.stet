@@ -20,22 +20,22 @@ spec fn details(
   verdict: Verdict,
 ) -> List<List<u8>> {
   [summary_line(direction, steps, verdict.ending)]
-    + stuck_lines(program.code, machine, direction, verdict.ending)
-    + unpaired_lines(program.code, verdict.unpaired)
+    + stuck_lines(program, machine, direction, verdict.ending)
+    + unpaired_lines(program, verdict.unpaired)
     + uncleared_lines(machine, verdict.uncleared)
 }
 
 spec fn stuck_lines(
-  code: [Instruction],
+  program: Program,
   machine: Machine,
   direction: Direction,
   ending: Ending,
 ) -> List<List<u8>> {
-  if ending == :stuck { [stuck_line(code, machine, direction)] } else { [] }
+  if ending == :stuck { [stuck_line(program, machine, direction)] } else { [] }
 }
 
-spec fn unpaired_lines(code: [Instruction], addresses: [Size]) -> List<List<u8>> {
-  addresses.map(address => unpaired_line(code, address))
+spec fn unpaired_lines(program: Program, addresses: [Size]) -> List<List<u8>> {
+  addresses.map(address => unpaired_line(program, address))
 }
 
 spec fn uncleared_lines(machine: Machine, cells: [Cell]) -> List<List<u8>> {
@@ -54,8 +54,8 @@ spec fn summary_line(direction: Direction, steps: Int, ending: Ending) -> List<u
   "# ran " + decimal_with_commas(steps) + noun + direction.name + ", and " + outcome
 }
 
-pub spec fn stuck_line(code: [Instruction], machine: Machine, direction: Direction) -> List<u8> {
-  (from, to) = (described(code, machine.pc - machine.jump), described(code, machine.pc))
+pub spec fn stuck_line(program: Program, machine: Machine, direction: Direction) -> List<u8> {
+  (from, to) = (described(program, machine.pc - machine.jump), described(program, machine.pc))
   if direction == :forward {
     "# mismatched pair: " + from + " jumped to " + to + ", which didn't cancel the jump"
   } else {
@@ -63,9 +63,9 @@ pub spec fn stuck_line(code: [Instruction], machine: Machine, direction: Directi
   }
 }
 
-pub spec fn unpaired_line(code: [Instruction], address: Int) -> List<u8> {
-  distance = if code.get(address) is some(branch) { branch.distance() } else { 0 }
-  (from, to) = (described(code, address), described(code, address + distance))
+pub spec fn unpaired_line(program: Program, address: Int) -> List<u8> {
+  distance = if program.code.get(address) is some(branch) { branch.distance() } else { 0 }
+  (from, to) = (described(program, address), described(program, address + distance))
   "# mismatched pair: " + from + " points to " + to + ", which doesn't point back"
 }
 
@@ -78,11 +78,19 @@ spec fn last_line(verdict: Verdict) -> List<u8> {
   if verdict.has_faults() { "# not clean" } else { "# not finished" }
 }
 
-spec fn described(code: [Instruction], address: Int) -> List<u8> {
+spec fn described(program: Program, address: Int) -> List<u8> {
   claim is_one_line(result)
 
-  instruction = code.get(address) else return signed_decimal(address) + " (outside the program)"
-  signed_decimal(address) + " (" + instruction.text() + ")"
+  instruction =
+    program.code.get(address) else return signed_decimal(address) + " (outside the program)"
+  line_number = program.line_numbers.get(address)
+    else return signed_decimal(address) + " (" + instruction.text() + ")"
+  signed_decimal(address)
+    + " (line "
+    + signed_decimal(line_number)
+    + ": "
+    + instruction.text()
+    + ")"
 }
 
 // What someone who has only the printed text can rely on.
@@ -99,8 +107,8 @@ pub proof fn report_is_readable(
   claim lines.has("# clean") == verdict.is_clean()
   claim lines.has("# not clean") == verdict.has_faults()
   claim every cell in verdict.uncleared { lines.has(uncleared_line(machine, cell)) }
-  claim every address in verdict.unpaired { lines.has(unpaired_line(program.code, address)) }
-  claim if verdict.ending == :stuck { lines.has(stuck_line(program.code, machine, direction)) }
+  claim every address in verdict.unpaired { lines.has(unpaired_line(program, address)) }
+  claim if verdict.ending == :stuck { lines.has(stuck_line(program, machine, direction)) }
 
   notes = details(program, machine, direction, steps, verdict)
   details_are_comments(program, machine, direction, steps, verdict)

@@ -1,7 +1,6 @@
 // What a run prints: the final state, and then the verdict as comments, which `--state` skips.
 part report_lines
 
-import ./instructions { Instruction }
 import ./machine { Direction, Machine }
 import ./programs { Program }
 import ./states { cell_input, shows, state_lines, state_reads_back }
@@ -32,23 +31,23 @@ pub fn render(
   prove text == joined(summary)
 
   if verdict.ending == :stuck {
-    (from, to) = (describe(code, machine.pc - machine.jump), describe(code, machine.pc))
+    (from, to) = (describe(program, machine.pc - machine.jump), describe(program, machine.pc))
     text.add(match direction {
       :forward => "# mismatched pair: {from} jumped to {to}, which didn't cancel the jump\n"
       :backward => "# mismatched pair: {to} needs a jump from {from}, which didn't make one\n"
     })
   }
 
-  spec opening = summary + stuck_lines(code, machine, direction, verdict.ending)
+  spec opening = summary + stuck_lines(program, machine, direction, verdict.ending)
   prove text == joined(opening)
   for index, address in verdict.unpaired {
-    invariant text == joined(opening) + joined(unpaired_lines(code, verdict.unpaired[..index]))
+    invariant text == joined(opening) + joined(unpaired_lines(program, verdict.unpaired[..index]))
 
-    (from, to) = (describe(code, address), describe(code, address + code[address].distance()))
+    (from, to) = (describe(program, address), describe(program, address + code[address].distance()))
     text.add("# mismatched pair: {from} points to {to}, which doesn't point back\n")
   }
 
-  spec with_pairs = opening + unpaired_lines(code, verdict.unpaired)
+  spec with_pairs = opening + unpaired_lines(program, verdict.unpaired)
   for index, cell in verdict.uncleared {
     invariant text
       == joined(with_pairs) + joined(uncleared_lines(machine, verdict.uncleared[..index]))
@@ -66,9 +65,10 @@ pub fn render(
     }
 }
 
-fn describe(code: [Instruction], address: Int) -> Text {
-  claim result == described(code, address)
+fn describe(program: Program, address: Int) -> Text {
+  claim result == described(program, address)
 
-  instruction = code.get(address) else return "{address} (outside the program)"
-  "{address} ({instruction})"
+  instruction = program.code.get(address) else return "{address} (outside the program)"
+  line_number = program.line_numbers.get(address) else return "{address} ({instruction})"
+  "{address} (line {line_number}: {instruction})"
 }
