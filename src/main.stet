@@ -8,6 +8,7 @@ import ./assembler
 import ./machine { Direction, Steps }
 import ./programs { Program }
 import ./runs { Request, StateFile }
+import ./syntax
 
 // Emulates a processor that can run backward.
 type Command =
@@ -18,8 +19,22 @@ type Command =
 data Run {
   program: cli.File,       // a program's bytes, or a source whose name ends in .asm
   inputs: List<Text>,      // such as r1=5, m100=0xff or pc=3. Every other cell starts at 0
-  steps: Steps?,           // take exactly N steps, instead of running to the end
+  steps: StepCount?,       // take exactly N steps, instead of running to the end
   state: cli.FileOrDash?,  // start from what another run printed
+}
+
+data StepCount { value: Steps }
+
+StepCount is Shown {
+  fn text(self) -> Text { @value.with_commas() }
+}
+
+StepCount is FromText {
+  misfit = "must be a count from 0 to 2^63 - 1, such as 1504 or 1,504"
+
+  fn read(text: Str) -> StepCount? {
+    StepCount { value: try Steps.of(try syntax.parse_count(text)) }
+  }
 }
 
 Command is cli.Cli
@@ -96,7 +111,7 @@ fn run(options: Run, direction: Direction) -> Exit {
     (last read_program returned decoded and decoded == program)
       and request.direction == direction
       and request.inputs == options.inputs
-      and request.steps == options.steps
+      and request.steps == options.steps?.value
       and if options.state is none {
         request.state is none
       } else {
@@ -116,7 +131,7 @@ fn run(options: Run, direction: Direction) -> Exit {
 
   program = read_program(options.program)
   state = if options.state is some(file) { some(read_state(file)) } else { none }
-  request = Request { direction, state, inputs: options.inputs, steps: options.steps }
+  request = Request { direction, state, inputs: options.inputs, steps: options.steps?.value }
   outcome = runs.perform(program, request) catch e { fail refusal(e.text()) }
   print(outcome.report)
   if outcome.has_faults { :not_clean } else { :ok }

@@ -202,6 +202,17 @@ test "one command undoes another, from only what it printed" (
   })
 }
 
+test "--steps takes a count as a report prints it" with scenarios {
+  with_tool(() => {
+    there = run_command("forward p r3=7 -n 1504")
+    expect lines_after("# ran ", there) == ["1,504 steps forward, and reached the end"]
+    expect state_in(run_command("backward p -s - --steps 1,504", input: there.stdout))
+      == "r1=0\nr2=0\nr3=7\npc=0 jump=0 idle=0\n"
+    expect run_command("forward p --steps {each("15,04", "-1,504", "x")}")
+      == refused("--steps must be a count from 0 to 2^63 - 1, such as 1504 or 1,504 (see --help)")
+  })
+}
+
 test "inputs override a state file" with scenarios {
   with_tool(() => {
     write_file("state", "r3=1 r4=2 pc=3")

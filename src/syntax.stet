@@ -38,6 +38,15 @@ pub fn parse_word(text: Str) -> u32? {
   if number < 0 { u32.wrap(try i32.of(number)) } else { u32.of(number) }
 }
 
+// Reads a decimal number, which may have commas if it's just as a report prints it.
+pub fn parse_count(text: Str) -> Int? {
+  claim if text.has(',') and result is some(count) { text.bytes == decimal_with_commas(count) }
+
+  if not text.has(',') { return text.to_int() }
+  count = try text.replace(",", "").to_int()
+  if count.with_commas() == text { count } else { none }
+}
+
 pub fn parse_register(text: Str) -> Register? {
   digits = try text.strip_prefix("r")
   Register.of(try digits.parse_digits(10))
@@ -67,6 +76,28 @@ test parse_word {
   "-2147483649" => none
   "-+1"         => none
   ""            => none
+}
+
+test parse_count {
+  "1504"                      => 1504
+  "+007"                      => 7
+  "1,504"                     => 1504
+  "9,223,372,036,854,775,807" => Int.max_value()
+  "9,223,372,036,854,775,808" => none
+  "15,04"                     => none
+  "1504,000"                  => none
+  "1,504000"                  => none
+  "1,,504"                    => none
+  ",504"                      => none
+  "504,"                      => none
+  "0,504"                     => none
+  "01,504"                    => none
+  "+1,504"                    => none
+  ","                         => none
+}
+
+test "any count is read as a report prints it" (count: Int) {
+  expect parse_count(count.with_commas()) == count
 }
 
 test parse_cell {
