@@ -34,7 +34,7 @@ pub data Machine {
   idle: Idle = 0,  // This is negative if the idle steps were backward.
 }
 
-pub type IdleOverflow {}
+pub data IdleOverflow {}
 
 // Returns a machine that's all zeros, where a run in this direction begins.
 pub fn Machine.new(code: [Instruction], direction: Direction) -> Machine {
@@ -75,7 +75,7 @@ pub fn Machine.is_inside(self, code: [Instruction]) -> Bool {
   }
 }
 
-inline fn Machine.step(edit self, code: [Instruction], direction: Direction) {
+pub inline fn Machine.step(edit self, code: [Instruction], direction: Direction) {
   proved require @idle == 0 and not @is_blocked(code, direction)
   claim @state() == stepped((old self).state(), code, direction)
 
@@ -184,6 +184,31 @@ pub fn Machine.advance(
   undone + executed
 }
 
+// Takes a whole stretch of idle steps at once, up to the limit, and returns how many. Unless it may
+// wait where it's blocked, it only undoes those that were spent in the other direction.
+pub fn Machine.idle_for(
+  edit self,
+  code: [Instruction],
+  direction: Direction,
+  limit: Steps,
+  may_wait: Bool,
+) -> Steps {
+  proved require not (may_wait and @would_overflow(direction, limit))
+
+  steps = if may_wait and @is_blocked(code, direction) {
+    limit
+  } else {
+    (-direction.sign * @idle).clamp(0, limit)
+  }
+
+  @idle += direction.sign * steps
+  steps
+}
+
+pub fn Machine.would_overflow(self, direction: Direction, steps: Steps) -> Bool {
+  direction.sign * @idle > max_steps - steps
+}
+
 // Takes exactly this many steps, and idles for those that are left if it's blocked.
 pub fn Machine.run(edit self, code: [Instruction], direction: Direction, steps: Steps) {
   proved require @is_consistent(code)
@@ -197,7 +222,7 @@ pub fn Machine.run(edit self, code: [Instruction], direction: Direction, steps: 
 
   claim if (old self).is_valid(code) { @is_valid(code) }
 
-  if direction.sign * @idle > max_steps - steps { fail IdleOverflow {} }
+  if @would_overflow(direction, steps) { fail IdleOverflow {} }
 
   taken = @advance(code, direction, steps)
   proof idling(@state(), code, direction, steps - taken)

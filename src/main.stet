@@ -21,6 +21,7 @@ data Run {
   inputs: List<Text>,      // such as r1=5, m100=0xff or pc=3. Every other cell starts at 0
   steps: StepCount?,       // take exactly N steps, instead of running to the end
   state: cli.FileOrDash?,  // start from what another run printed
+  trace: Bool,             // print each step, and what it changed
 }
 
 data StepCount { value: Steps }
@@ -53,6 +54,10 @@ table Exit    | code: u8 {
 type Failure { exit: Exit, message: Text } where exit is :refused | :output_lost
 
 fn refusal(message: Str) -> Failure { Failure { exit: :refused, message } }
+
+fn lost_output(error: io.Error) -> Failure {
+  Failure { exit: :output_lost, message: "the output is incomplete: {error.text()}" }
+}
 
 fn read_program(file: cli.File) -> Program {
   claim if file.text().ends_with(".asm") {
@@ -99,19 +104,18 @@ fn read_state(file: cli.FileOrDash) -> StateFile {
 fn print(output: [u8]) {
   claim if succeeds { io.printed() == output }
 
-  io.with_stdout(add => add(output)) catch e {
-    fail Failure { exit: :output_lost, message: "the output is incomplete: {e.text()}" }
-  }
+  io.with_stdout(add => add(output)) catch e { fail lost_output(e) }
 }
 
 fn run(options: Run, direction: Direction) -> Exit {
   claim before read_program(file) { file == options.program }
   claim before read_state(file) { options.state == file }
-  claim before runs.perform(program, request) {
+  claim before runs.perform(program, request, _) {
     (last read_program returned decoded and decoded == program)
       and request.direction == direction
       and request.inputs == options.inputs
       and request.steps == options.steps?.value
+      and request.is_traced == options.trace
       and if options.state is none {
         request.state is none
       } else {
@@ -120,21 +124,38 @@ fn run(options: Run, direction: Direction) -> Exit {
   }
 
   claim if fails {
-    read_program failed _ or read_state failed _ or runs.perform failed _ or print failed _
+    read_program failed _ or read_state failed _ or runs.perform failed _ or io.with_stdout failed _
   }
 
   claim if succeeds {
-    any runs.perform(_, _) returned outcome {
+    any runs.perform(_, _, _) returned outcome {
       io.printed() == outcome.report.bytes and result.code == if outcome.has_faults { 1 } else { 0 }
     }
   }
 
   program = read_program(options.program)
   state = if options.state is some(file) { some(read_state(file)) } else { none }
-  request = Request { direction, state, inputs: options.inputs, steps: options.steps?.value }
-  outcome = runs.perform(program, request) catch e { fail refusal(e.text()) }
-  print(outcome.report)
-  if outcome.has_faults { :not_clean } else { :ok }
+  request = Request {
+    direction,
+    state,
+    inputs: options.inputs,
+    steps: options.steps?.value,
+    is_traced: options.trace,
+  }
+
+  var has_faults = false
+  io.with_stdout(add => {
+    outcome = runs.perform(program, request, add)
+    add(outcome.report)
+    has_faults = outcome.has_faults
+  }) catch e {
+    fail match e {
+      runs.Refusal(reason) => refusal(reason.text())
+      io.Error(error) => lost_output(error)
+    }
+  }
+
+  if has_faults { :not_clean } else { :ok }
 }
 
 fn assemble(file: cli.File) -> Exit {

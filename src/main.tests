@@ -321,9 +321,91 @@ test "only a name that ends in .asm is a source" with scenarios {
   })
 }
 
+const memory_source = "scratch m4..m5\nadd r1, r9\nswap r10, r2\nexch r2, [r1]\n"
+
+const fibonacci_source = """
+  scratch r4
+  xori r3, 1
+  loop:
+    bnz r4, repeat
+    add r2, r3
+    swap r2, r3
+    addi r4, 1
+  repeat: bne r4, r1, loop
+  sub r4, r1
+  """
+
+fn with_sources(scene: fn()) {
+  with_tool(() => {
+    write_file("sort.asm", sort_source)
+    write_file("mem.asm", memory_source)
+    write_file("fib.asm", fibonacci_source)
+    scene()
+  })
+}
+
+fn trace_of(arguments: Str) -> List<Text> {
+  lines_after("# step", run_command("{arguments} --trace"))
+}
+
+test "a trace comes ahead of the state" with scenarios {
+  with_sources(() => {
+    expect run_command("forward sort.asm r1=3 r2=5 r3=1 --trace") == printed(1, [
+      "# step 1: 0 (line 5: bge r2, r1, +3) jump=0->3",
+      "r1=3\nr2=5\nr3=1\npc=3 jump=3 idle=0",
+      "# ran 1 step forward, and got stuck",
+      "# mismatched pair: 0 (line 5: bge r2, r1, +3) jumped to 3 (line 8: bz r3, -3), which didn't cancel the jump",
+      "# scratch not cleared: r3=1",
+      "# not clean",
+    ])
+  })
+}
+
+test "a trace gives what each step changed, in the order that the run met it" with scenarios {
+  with_sources(() => {
+    expect trace_of("forward mem.asm r1=7 r10=6 m7=8 -n 1,000") == [
+      " 1: 0 (line 2: add r1, r9)",
+      " 2: 1 (line 3: swap r10, r2) r2=0->6 r10=6->0",
+      " 3: 2 (line 4: exch r2, [r1]) r2=6->8 m7=8->6",
+      "s 4..1000: idle=0->997",
+    ]
+    expect trace_of("backward mem.asm r1=0x10007 r2=8 r9=2 m7=6 idle=1000") == [
+      "s 1..1000: idle=1000->0",
+      " 1001: undo 2 (line 4: exch r2, [r1]) r2=8->6 m7=6->8",
+      " 1002: undo 1 (line 3: swap r10, r2) r2=6->0 r10=0->6",
+      " 1003: undo 0 (line 2: add r1, r9) r1=65543->65541",
+    ]
+    expect trace_of("backward p")
+      == [" 1: undo 2 (bz r2, -2) jump=0->2", " 2: undo 0 (bz r1, +2) jump=2->0"]
+    expect trace_of("forward p -n 0") == []
+  })
+}
+
+test "each unbroken stretch of idle steps gets one line" with scenarios {
+  with_tool(() => {
+    write_file("empty.asm", "")
+    expect trace_of("forward empty.asm -n 1") == ["s 1..1: idle=0->1"]
+    expect trace_of("forward empty.asm idle=-3 -n 8") == ["s 1..8: idle=-3->5"]
+    expect trace_of("forward empty.asm idle=-3") == ["s 1..3: idle=-3->0"]
+    expect trace_of("forward empty.asm idle=3") == []
+    expect trace_of("backward empty.asm -n {max_steps}")
+      == ["s 1..{max_steps}: idle=0->-{max_steps}"]
+    expect trace_of("forward p r2=1 idle=-2 -n 5")
+      == ["s 1..2: idle=-2->0", " 3: 0 (bz r1, +2) jump=0->2", "s 4..5: idle=0->2"]
+  })
+}
+
+test "a run that's refused prints no trace" with scenarios {
+  with_tool(() => {
+    arguments = each("pc=3 idle=1 -n {max_steps}", "pc=4", "r1=x", "-s -")
+    run = run_command("forward p {arguments} --trace")
+    expect run.stdout == "" and run == run_command("forward p {arguments}")
+  })
+}
+
 test "a reader that goes away ends the tool with 141" with scenarios {
   with_tool(() => {
-    process = start_command("forward p")
+    process = start_command(each("forward p", "forward p --trace"))
     process.close_output()
     expect process.wait_for_exit(1m) == 141
   })

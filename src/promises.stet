@@ -81,10 +81,10 @@ spec fn names_every_fault(program: Program, direction: Direction, outcome: Outco
 
 // A second command, which has only what the first one printed, gets back to where that one began.
 pub fn second_command_undoes(program: Program, request: Request) -> Bool fails Refusal {
-  claim if perform(program, request) succeeds { succeeds and result }
+  claim if perform(program, request, _ => {}) succeeds { succeeds and result }
 
   start = starting_machine(program, request)
-  there = perform(program, request)
+  there = perform(program, request, _ => {})
   proof way_back_is_open(start, there.machine, program.code, request.direction, there.steps)
   undo = Request {
     direction: request.direction.opposite,
@@ -94,7 +94,7 @@ pub fn second_command_undoes(program: Program, request: Request) -> Bool fails R
 
   // The second command starts from the very machine that the first one ended with.
   proof printed_state_is_requested(program, undo, there.report, there.machine)
-  perform(program, undo).machine == start
+  perform(program, undo, _ => {}).machine == start
 }
 
 proof fn printed_state_is_requested(

@@ -1,12 +1,14 @@
 // What a run prints: the final state, and then the verdict as comments, which `--state` skips.
 part report_lines
 
+import ./changes { Change }
 import ./machine { Direction, Machine }
 import ./programs { Program }
 import ./states { cell_input, shows, state_lines, state_reads_back }
 import ./storage { Cell }
 import ./texts { is_comment, is_one_line, joined }
 import ./verdicts { Ending, Verdict }
+import ./watching { Event }
 
 pub fn render(
   program: Program,
@@ -64,6 +66,27 @@ pub fn render(
       "# not finished\n"
     }
 }
+
+pub fn trace_line(program: Program, direction: Direction, event: Event) -> Text {
+  match event {
+    :idling(first, last, before, after) => "# steps {first}..{last}: idle={before}->{after}\n"
+    :step(number, step) => {
+      undo = if direction == :backward { "undo " } else { "" }
+      var line = "# step {number}: {undo}{describe(program, step.address)}"
+      for slot in step.changes {
+        if slot is some(change) { line.add(" {change_text(change)}") }
+      }
+
+      if step.jump_before != step.jump_after {
+        line.add(" jump={step.jump_before}->{step.jump_after}")
+      }
+
+      line + "\n"
+    }
+  }
+}
+
+fn change_text(change: Change) -> Text { "{change.cell}={change.before}->{change.after}" }
 
 fn describe(program: Program, address: Int) -> Text {
   claim result == described(program, address)

@@ -1,12 +1,13 @@
 // A whole run, from what the command was given to what it prints.
 part promises
 
-import ./machine { Direction, Machine, Steps, max_steps, way_back_is_open }
+import ./machine { Direction, IdleOverflow, Machine, Steps, max_steps, way_back_is_open }
 import ./programs { Program }
 import ./reports { report_is_readable, report_text, stuck_line, uncleared_line, unpaired_line }
 import ./states { BadState, after_loading, assigned_all, shows }
 import ./storage { Cell, Storage }
 import ./verdicts { is_cleared, is_declared, is_unpaired }
+import ./watching
 
 pub data StateFile { name: Text, bytes: List<u8> }
 
@@ -15,6 +16,7 @@ pub data Request {
   state: StateFile? = none,
   inputs: List<Text> = [],
   steps: Steps? = none,  // Without this, the run goes as far as it can.
+  is_traced: Bool = false,
 }
 
 pub data Outcome { machine: Machine, steps: Steps, report: Text, has_faults: Bool }
@@ -60,7 +62,30 @@ fn starting_machine(program: Program, request: Request) -> Machine fails Refusal
   machine
 }
 
-pub fn perform(program: Program, request: Request) -> Outcome fails Refusal {
+fn take_steps<E>(
+  edit machine: Machine,
+  program: Program,
+  request: Request,
+  print: fn([u8]) fails E,
+) -> Steps fails IdleOverflow | E {
+  proved require machine.is_consistent(program.code)
+
+  direction = request.direction
+  if request.is_traced {
+    watching.follow(edit machine, program.code, direction, request.steps, event => {
+      print(reports.trace_line(program, direction, event))
+    })
+  } else if request.steps is some(count) {
+    machine.run(program.code, direction, count)
+    count
+  } else {
+    machine.advance(program.code, direction, max_steps)
+  }
+}
+
+// If the run is traced, each line of that is passed to `print` as it happens.
+pub fn perform<E>(program: Program, request: Request, print: fn([u8]) fails E) -> Outcome
+    fails Refusal | E {
   claim if starting_machine(program, request) returns start {
     if overflows_idle(start, request) {
       fails
@@ -85,11 +110,8 @@ pub fn perform(program: Program, request: Request) -> Outcome fails Refusal {
 
   direction = request.direction
   var machine = starting_machine(program, request)
-  steps = if request.steps is some(count) {
-    machine.run(program.code, direction, count) catch _ { fail :idle_overflow }
-    count
-  } else {
-    machine.advance(program.code, direction, max_steps)
+  steps = take_steps(edit machine, program, request, print) catch IdleOverflow(_) {
+    fail Refusal.idle_overflow
   }
 
   verdict = verdicts.judge(program, machine, direction)
