@@ -63,7 +63,7 @@ pub fn assemble(source: Str) -> Program fails Mistake {
 
   if first_bad_line is some(mistake) { fail mistake }
   line_numbers = outline.statements.map(statement => statement.line_number)
-  Program { scratch: outline.scratch, code, line_numbers }
+  Program { scratch: outline.scratch, code, line_numbers, labels: outline.labels }
 }
 
 fn Outline.read_line(edit self, line_number: Int, line: Str) fails Problem {

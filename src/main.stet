@@ -17,11 +17,12 @@ type Command =
   | assemble(source: cli.File)  // turn assembly language into a program, on standard output
 
 data Run {
-  program: cli.File,       // a program's bytes, or a source whose name ends in .asm
-  inputs: List<Text>,      // such as r1=5, m100=0xff or pc=3. Every other cell starts at 0
-  steps: StepCount?,       // take exactly N steps, instead of running to the end
-  state: cli.FileOrDash?,  // start from what another run printed
-  trace: Bool,             // print each step, and what it changed
+  program: cli.File,          // a program's bytes, or a source whose name ends in .asm
+  inputs: List<Text>,         // such as r1=5, m100=0xff or pc=3. Every other cell starts at 0
+  steps: StepCount?,          // take exactly N steps, instead of running to the end
+  state: cli.FileOrDash?,     // start from what another run printed
+  trace: Bool,                // print each step, and what it changed
+  breaks: List<cli.AnyText>,  // stop when a step leaves pc at this address or label
 }
 
 data StepCount { value: Steps }
@@ -41,7 +42,11 @@ StepCount is FromText {
 Command is cli.Cli
 
 Run is cli.Cli {
-  program as "PROGRAM", inputs as "NAME=VALUE", steps as "-n --steps N", state as "-s --state FILE"
+  program as "PROGRAM",
+  inputs as "NAME=VALUE",
+  steps as "-n --steps N",
+  state as "-s --state FILE",
+  breaks as "--break PLACE"
 }
 
 table Exit    | code: u8 {
@@ -107,6 +112,8 @@ fn print(output: [u8]) {
   io.with_stdout(add => add(output)) catch e { fail lost_output(e) }
 }
 
+fn texts_of(arguments: [cli.AnyText]) -> List<Text> { arguments.map(argument => argument.text()) }
+
 fn run(options: Run, direction: Direction) -> Exit {
   claim before read_program(file) { file == options.program }
   claim before read_state(file) { options.state == file }
@@ -116,6 +123,7 @@ fn run(options: Run, direction: Direction) -> Exit {
       and request.inputs == options.inputs
       and request.steps == options.steps?.value
       and request.is_traced == options.trace
+      and request.breaks == texts_of(options.breaks)
       and if options.state is none {
         request.state is none
       } else {
@@ -141,6 +149,7 @@ fn run(options: Run, direction: Direction) -> Exit {
     inputs: options.inputs,
     steps: options.steps?.value,
     is_traced: options.trace,
+    breaks: texts_of(options.breaks),
   }
 
   var has_faults = false

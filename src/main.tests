@@ -403,6 +403,82 @@ test "a run that's refused prints no trace" with scenarios {
   })
 }
 
+test "repeating a command on its output goes on to the next break" with scenarios {
+  with_sources(() => {
+    first = run_command("forward fib.asm r1=3 --break loop")
+    expect first == printed(0, [
+      "r1=3\nr2=0\nr3=1\nr4=0\npc=1 jump=0 idle=0",
+      "# ran 1 step forward, and paused",
+      "# break at 1 (line 4: bnz r4, +4)",
+      "# not finished",
+    ])
+    expect run_command("forward fib.asm --state - --break loop --steps 100", input: first.stdout)
+      == printed(0, [
+        "r1=3\nr2=1\nr3=1\nr4=1\npc=1 jump=-4 idle=0",
+        "# ran 5 steps forward, and paused",
+        "# break at 1 (line 4: bnz r4, +4)",
+        "# not finished",
+      ])
+  })
+}
+
+test "a run that stops at a break is judged as ever" with scenarios {
+  with_sources(() => {
+    write_file(
+      "three.ebb",
+      programs.encode(assembler.assemble("addi r1, 2\nxor r2, r1\naddi r1, 3")),
+    )
+    expect run_command("backward three.ebb r1=5 r2=2 --trace --break 0") == printed(0, [
+      "# step 1: undo 2 (addi r1, 3) r1=5->2",
+      "# step 2: undo 1 (xor r2, r1) r2=2->0",
+      "# step 3: undo 0 (addi r1, 2) r1=2->0",
+      "r1=0\nr2=0\npc=0 jump=0 idle=0",
+      "# ran 3 steps backward, and reached the start",
+      "# break at 0 (addi r1, 2)",
+      "# clean",
+    ])
+    expect run_command("forward p r2=1 --break 2 --break 0x2 -n 9") == printed(1, [
+      "r1=0\nr2=1\nr3=0\npc=2 jump=2 idle=0",
+      "# ran 1 step forward, and got stuck",
+      "# break at 2 (bz r2, -2)",
+      "# mismatched pair: 0 (bz r1, +2) jumped to 2 (bz r2, -2), which didn't cancel the jump",
+      "# scratch not cleared: r2=1",
+      "# not clean",
+    ])
+  })
+}
+
+test "a break isn't met before the first step, while idling, or by jumping over it" with scenarios {
+  with_tool(() => {
+    (arguments, place) = each(
+      ("forward p", 0),
+      ("forward p idle=-3", 0),
+      ("backward p pc=0 -n 3", 0),
+      ("forward p r2=1 pc=2 jump=2 -n 3", 2),
+      ("forward p", 1),
+    )
+    expect run_command("{arguments} --break {place}") == run_command(arguments)
+  })
+}
+
+test "a place that names no instruction is refused" with scenarios {
+  with_sources(() => {
+    write_file("end.asm", "bra +0\nend:")
+    (program, place) = each(
+      ("fib.asm", "lopo"),
+      ("fib.asm", "7"),
+      ("fib.asm", "-1"),
+      ("fib.asm", "-x"),
+      ("fib.asm", "99999999999999999999"),
+      ("end.asm", "end"),
+      ("p", "loop"),
+    )
+    expect run_command("forward {program} r1=3 --trace --break 0 --break {place}") == refused(
+      "--break: expected an instruction's address, or its label in a source, but found '{place}'"
+    )
+  })
+}
+
 test "a reader that goes away ends the tool with 141" with scenarios {
   with_tool(() => {
     process = start_command(each("forward p", "forward p --trace"))

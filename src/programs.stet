@@ -31,6 +31,7 @@ pub data Program {
   scratch: Scratch,
   code: List<Instruction>,
   line_numbers: List<Int> = [],  // One for each instruction of a source. Bytes have none.
+  labels: Map<Text, Size> = Map(),
 }
 
 pub type Refusal = not_a_program | scratch_outside_memory | bad_instruction(Size, Flaw)

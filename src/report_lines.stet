@@ -6,9 +6,10 @@ pub spec fn report_text(
   machine: Machine,
   direction: Direction,
   steps: Int,
+  met: [Stop],
   verdict: Verdict,
 ) -> [u8] {
-  comments = details(program, machine, direction, steps, verdict) + [last_line(verdict)]
+  comments = details(program, machine, direction, steps, met, verdict) + [last_line(verdict)]
   joined(state_lines(machine, program.code) + comments)
 }
 
@@ -17,12 +18,18 @@ spec fn details(
   machine: Machine,
   direction: Direction,
   steps: Int,
+  met: [Stop],
   verdict: Verdict,
 ) -> List<List<u8>> {
   [summary_line(direction, steps, verdict.ending)]
+    + stop_lines(program, met)
     + stuck_lines(program, machine, direction, verdict.ending)
     + unpaired_lines(program, verdict.unpaired)
     + uncleared_lines(machine, verdict.uncleared)
+}
+
+spec fn stop_lines(program: Program, met: [Stop]) -> List<List<u8>> {
+  met.map(stop => stop_line(program, stop))
 }
 
 spec fn stuck_lines(
@@ -52,6 +59,12 @@ spec fn summary_line(direction: Direction, steps: Int, ending: Ending) -> List<u
 
   noun = if steps == 1 { " step " } else { " steps " }
   "# ran " + decimal_with_commas(steps) + noun + direction.name + ", and " + outcome
+}
+
+spec fn stop_line(program: Program, stop: Stop) -> List<u8> {
+  match stop {
+    :break_at(address) => "# break at " + described(program, address)
+  }
 }
 
 pub spec fn stuck_line(program: Program, machine: Machine, direction: Direction) -> List<u8> {
@@ -99,9 +112,10 @@ pub proof fn report_is_readable(
   machine: Machine,
   direction: Direction,
   steps: Int,
+  met: [Stop],
   verdict: Verdict,
 ) {
-  text = report_text(program, machine, direction, steps, verdict)
+  text = report_text(program, machine, direction, steps, met, verdict)
   lines = text.line_list()
   claim shows(text, machine)
   claim lines.has("# clean") == verdict.is_clean()
@@ -110,8 +124,8 @@ pub proof fn report_is_readable(
   claim every address in verdict.unpaired { lines.has(unpaired_line(program, address)) }
   claim if verdict.ending == :stuck { lines.has(stuck_line(program, machine, direction)) }
 
-  notes = details(program, machine, direction, steps, verdict)
-  details_are_comments(program, machine, direction, steps, verdict)
+  notes = details(program, machine, direction, steps, met, verdict)
+  details_are_comments(program, machine, direction, steps, met, verdict)
   state_reads_back(machine, program.code, notes + [last_line(verdict)])
   prove lines == state_lines(machine, program.code) + notes + [last_line(verdict)]
 }
@@ -121,9 +135,10 @@ proof fn details_are_comments(
   machine: Machine,
   direction: Direction,
   steps: Int,
+  met: [Stop],
   verdict: Verdict,
 ) {
-  claim every line in details(program, machine, direction, steps, verdict) { is_detail(line) }
+  claim every line in details(program, machine, direction, steps, met, verdict) { is_detail(line) }
 }
 
 // A comment that's too long to be taken for the last line.

@@ -5,6 +5,7 @@ import ./changes { Change }
 import ./machine { Direction, Machine }
 import ./programs { Program }
 import ./states { cell_input, shows, state_lines, state_reads_back }
+import ./stops { Stop }
 import ./storage { Cell }
 import ./texts { is_comment, is_one_line, joined }
 import ./verdicts { Ending, Verdict }
@@ -15,10 +16,11 @@ pub fn render(
   machine: Machine,
   direction: Direction,
   steps: Int,
+  met: [Stop],
   verdict: Verdict,
 ) -> Text {
   proved require every address in verdict.unpaired { address < program.code.size }
-  claim result == report_text(program, machine, direction, steps, verdict)
+  claim result == report_text(program, machine, direction, steps, met, verdict)
 
   code = program.code
   var text = states.render(machine, code)
@@ -32,6 +34,16 @@ pub fn render(
   spec summary = state_lines(machine, code) + [summary_line(direction, steps, verdict.ending)]
   prove text == joined(summary)
 
+  for index, stop in met {
+    invariant text == joined(summary) + joined(stop_lines(program, met[..index]))
+
+    text.add(match stop {
+      :break_at(address) => "# break at {describe(program, address)}\n"
+    })
+  }
+
+  spec with_stops = summary + stop_lines(program, met)
+  prove text == joined(with_stops)
   if verdict.ending == :stuck {
     (from, to) = (describe(program, machine.pc - machine.jump), describe(program, machine.pc))
     text.add(match direction {
@@ -40,7 +52,7 @@ pub fn render(
     })
   }
 
-  spec opening = summary + stuck_lines(program, machine, direction, verdict.ending)
+  spec opening = with_stops + stuck_lines(program, machine, direction, verdict.ending)
   prove text == joined(opening)
   for index, address in verdict.unpaired {
     invariant text == joined(opening) + joined(unpaired_lines(program, verdict.unpaired[..index]))

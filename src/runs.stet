@@ -5,9 +5,10 @@ import ./machine { Direction, IdleOverflow, Machine, Steps, max_steps, way_back_
 import ./programs { Program }
 import ./reports { report_is_readable, report_text, stuck_line, uncleared_line, unpaired_line }
 import ./states { BadState, after_loading, assigned_all, shows }
+import ./stops { BadStop, Stop, Stops }
 import ./storage { Cell, Storage }
 import ./verdicts { is_cleared, is_declared, is_unpaired }
-import ./watching
+import ./watching { Progress }
 
 pub data StateFile { name: Text, bytes: List<u8> }
 
@@ -17,14 +18,18 @@ pub data Request {
   inputs: List<Text> = [],
   steps: Steps? = none,  // Without this, the run goes as far as it can.
   is_traced: Bool = false,
+  breaks: List<Text> = [],
 }
 
-pub data Outcome { machine: Machine, steps: Steps, report: Text, has_faults: Bool }
+fn Request.is_watched(self) -> Bool { @is_traced or not @breaks.is_empty() }
+
+pub data Outcome { machine: Machine, steps: Steps, met: List<Stop>, report: Text, has_faults: Bool }
 
 pub type Refusal =
   | not_text(file: Text)
   | bad_file(file: Text, BadState)
   | bad_start(BadState)
+  | bad_stop(BadStop)
   | idle_overflow
 
 pub Refusal is Shown {
@@ -33,6 +38,7 @@ pub Refusal is Shown {
       :not_text(file) => "{file}: the state isn't text"
       :bad_file(file, problem) => "{file}: {problem.text()}"
       :bad_start(problem) => problem.text()
+      :bad_stop(problem) => problem.text()
       :idle_overflow => "idle can't count more than {max_steps} steps"
     }
   }
@@ -66,20 +72,21 @@ fn take_steps<E>(
   edit machine: Machine,
   program: Program,
   request: Request,
+  stops: Stops,
   print: fn([u8]) fails E,
-) -> Steps fails IdleOverflow | E {
+) -> Progress fails IdleOverflow | E {
   proved require machine.is_consistent(program.code)
 
   direction = request.direction
-  if request.is_traced {
-    watching.follow(edit machine, program.code, direction, request.steps, event => {
-      print(reports.trace_line(program, direction, event))
+  if request.is_watched() {
+    watching.follow(edit machine, program.code, direction, request.steps, stops, event => {
+      if request.is_traced { print(reports.trace_line(program, direction, event)) }
     })
   } else if request.steps is some(count) {
     machine.run(program.code, direction, count)
-    count
+    Progress { steps: count }
   } else {
-    machine.advance(program.code, direction, max_steps)
+    Progress { steps: machine.advance(program.code, direction, max_steps) }
   }
 }
 
@@ -102,7 +109,8 @@ pub fn perform<E>(program: Program, request: Request, print: fn([u8]) fails E) -
 
   claim if succeeds {
     verdict = verdicts.judge(program, result.machine, request.direction)
-    result.report == report_text(program, result.machine, request.direction, result.steps, verdict)
+    result.report
+      == report_text(program, result.machine, request.direction, result.steps, result.met, verdict)
   }
 
   claim if succeeds { is_judged_truly(program, request.direction, result) }
@@ -110,12 +118,19 @@ pub fn perform<E>(program: Program, request: Request, print: fn([u8]) fails E) -
 
   direction = request.direction
   var machine = starting_machine(program, request)
-  steps = take_steps(edit machine, program, request, print) catch IdleOverflow(_) {
+  asked = stops.parse(program, request.breaks) catch e { fail Refusal.bad_stop(e) }
+  Progress { steps, met } = take_steps(
+    edit machine,
+    program,
+    request,
+    asked,
+    print,
+  ) catch IdleOverflow(_) {
     fail Refusal.idle_overflow
   }
 
   verdict = verdicts.judge(program, machine, direction)
-  report = reports.render(program, machine, direction, steps, verdict)
-  proof report_is_readable(program, machine, direction, steps, verdict)
-  Outcome { machine, steps, report, has_faults: verdict.has_faults() }
+  report = reports.render(program, machine, direction, steps, met, verdict)
+  proof report_is_readable(program, machine, direction, steps, met, verdict)
+  Outcome { machine, steps, met, report, has_faults: verdict.has_faults() }
 }

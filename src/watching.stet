@@ -3,20 +3,25 @@
 import ./changes { Step }
 import ./instructions { Instruction }
 import ./machine { Direction, Idle, IdleOverflow, Machine, Steps, max_steps }
+import ./stops { Stop, Stops }
 
 // Steps are numbered from 1.
 pub type Event =
   | step(number: Steps, Step)
   | idling(first: Steps, last: Steps, before: Idle, after: Idle)
 
-// Takes exactly this many steps, or with none goes as far as it can, and returns how many it took.
+// How many steps a run took, and the stops that the last one met.
+pub data Progress { steps: Steps, met: List<Stop> = [] }
+
+// Takes exactly this many steps, or with none goes as far as it can, unless it meets a stop first.
 pub fn follow<E>(
   edit machine: Machine,
   code: [Instruction],
   direction: Direction,
   steps: Steps?,
+  stops: Stops,
   visit: fn(Event) fails E,
-) -> Steps fails E | IdleOverflow {
+) -> Progress fails E | IdleOverflow {
   proved require machine.is_consistent(code)
 
   if steps is some(count) and machine.would_overflow(direction, count) { fail IdleOverflow {} }
@@ -28,6 +33,8 @@ pub fn follow<E>(
       step = changes.take_step(edit machine, code, direction)
       taken += 1
       visit(:step(taken, step))
+      met = stops.met_by(machine.pc)
+      if not met.is_empty() { return Progress { steps: taken, met } }
     } else {
       before = machine.idle
       idled = machine.idle_for(code, direction, limit - taken, may_wait: steps is not none)
@@ -37,5 +44,5 @@ pub fn follow<E>(
     }
   }
 
-  taken
+  Progress { steps: taken }
 }
