@@ -101,17 +101,10 @@ fn declare(edit scratch: Scratch, operand: Str) fails Problem {
     return
   }
 
-  (first, last) =
-    parse_block(operand) else fail :bad_operand(operand, "a register, or memory such as m0..m9")
+  (first, last) = syntax.parse_block(operand)
+    else fail :bad_operand(operand, "a register, or memory such as m0..m9")
   if scratch.word_count > 0 { fail :second_scratch_block }
   scratch = Scratch { ..scratch, first_word: first, word_count: u32(last - first) + 1 }
-}
-
-fn parse_block(text: Str) -> (u16, u16)? {
-  (from, to) = text.cut_text("..")
-  first = try syntax.parse_address(from)
-  last = try syntax.parse_address(to else from)
-  if first <= last { (first, last) } else { none }
 }
 
 fn Statement.resolve(self, address: Size, labels: Map<Text, Size>) -> Instruction fails Problem {

@@ -17,12 +17,13 @@ type Command =
   | assemble(source: cli.File)  // turn assembly language into a program, on standard output
 
 data Run {
-  program: cli.File,          // a program's bytes, or a source whose name ends in .asm
-  inputs: List<Text>,         // such as r1=5, m100=0xff or pc=3. Every other cell starts at 0
-  steps: StepCount?,          // take exactly N steps, instead of running to the end
-  state: cli.FileOrDash?,     // start from what another run printed
-  trace: Bool,                // print each step, and what it changed
-  breaks: List<cli.AnyText>,  // stop when a step leaves pc at this address or label
+  program: cli.File,           // a program's bytes, or a source whose name ends in .asm
+  inputs: List<Text>,          // such as r1=5, m100=0xff or pc=3. Every other cell starts at 0
+  steps: StepCount?,           // take exactly N steps, instead of running to the end
+  state: cli.FileOrDash?,      // start from what another run printed
+  trace: Bool,                 // print each step, and what it changed
+  breaks: List<cli.AnyText>,   // stop when a step leaves pc at this address or label
+  watches: List<cli.AnyText>,  // stop when a step changes this, such as r3, m5 or m0..m9
 }
 
 data StepCount { value: Steps }
@@ -46,7 +47,8 @@ Run is cli.Cli {
   inputs as "NAME=VALUE",
   steps as "-n --steps N",
   state as "-s --state FILE",
-  breaks as "--break PLACE"
+  breaks as "--break PLACE",
+  watches as "--watch CELL"
 }
 
 table Exit    | code: u8 {
@@ -124,6 +126,7 @@ fn run(options: Run, direction: Direction) -> Exit {
       and request.steps == options.steps?.value
       and request.is_traced == options.trace
       and request.breaks == texts_of(options.breaks)
+      and request.watches == texts_of(options.watches)
       and if options.state is none {
         request.state is none
       } else {
@@ -150,6 +153,7 @@ fn run(options: Run, direction: Direction) -> Exit {
     steps: options.steps?.value,
     is_traced: options.trace,
     breaks: texts_of(options.breaks),
+    watches: texts_of(options.watches),
   }
 
   var has_faults = false

@@ -479,6 +479,85 @@ test "a place that names no instruction is refused" with scenarios {
   })
 }
 
+test "running back with a watch finds what dirtied a scratch cell" with scenarios {
+  with_sources(() => {
+    dirty = run_command("forward sort.asm r1=5 r2=3").stdout
+    expect run_command("backward sort.asm --state - --watch r3", input: dirty) == printed(0, [
+      "r1=3\nr2=5\nr3=0\npc=2 jump=0 idle=0",
+      "# ran 2 steps backward, and paused",
+      "# watched r3=1->0 at 2 (line 7: xori r3, 1)",
+      "# not finished",
+    ])
+  })
+}
+
+test "a watch on a block covers both its ends, and the steps that are left aren't idled"
+    with scenarios {
+  with_sources(() => {
+    arguments = "forward mem.asm r1=5 r10=6 --steps 50"
+    expect run_command("{arguments} --watch {each("m4..m5", "m5..m6", "m5", "m0..m0xffff")}")
+      == printed(1, [
+        "r1=5\nr2=0\nr9=0\nr10=0\nm5=6\npc=3 jump=0 idle=0",
+        "# ran 3 steps forward, and reached the end",
+        "# watched m5=0->6 at 2 (line 4: exch r2, [r1])",
+        "# scratch not cleared: m5=6",
+        "# not clean",
+      ])
+    expect run_command("{arguments} --watch m0..m4 --watch m6..m65535 --watch r5")
+      == run_command(arguments)
+  })
+}
+
+test "a watch needs a change of value, and each stop is reported once, in order" with scenarios {
+  with_sources(() => {
+    there = run_command("forward mem.asm r1=7 r10=6 m7=8 --trace --watch r1 --steps 1,000")
+    expect there == printed(0, [
+      "# step 1: 0 (line 2: add r1, r9)",
+      "# step 2: 1 (line 3: swap r10, r2) r2=0->6 r10=6->0",
+      "# step 3: 2 (line 4: exch r2, [r1]) r2=6->8 m7=8->6",
+      "# steps 4..1000: idle=0->997",
+      "r1=7\nr2=8\nr9=0\nr10=0\nm7=6\npc=3 jump=0 idle=997",
+      "# ran 1,000 steps forward, and reached the end",
+      "# clean",
+    ])
+
+    stops = "--watch r10 --break 1 --watch r2 --watch r10 --break 0"
+    expect run_command("backward mem.asm --state - --trace {stops} r2=6", input: there.stdout)
+      == printed(0, [
+        "# steps 1..997: idle=997->0",
+        "# step 998: undo 2 (line 4: exch r2, [r1])",
+        "# step 999: undo 1 (line 3: swap r10, r2) r2=6->0 r10=0->6",
+        "r1=7\nr2=0\nr9=0\nr10=6\nm7=6\npc=1 jump=0 idle=0",
+        "# ran 999 steps backward, and paused",
+        "# break at 1 (line 3: swap r10, r2)",
+        "# watched r2=6->0 at 1 (line 3: swap r10, r2)",
+        "# watched r10=0->6 at 1 (line 3: swap r10, r2)",
+        "# not finished",
+      ])
+  })
+}
+
+test "a cell of any other form is refused" with scenarios {
+  with_tool(() => {
+    cell = each(
+      "pc",
+      "jump",
+      "r16",
+      "m65536",
+      "r1..r3",
+      "m5..m4",
+      "m1..5",
+      "m1..",
+      "r1,r2",
+      "r1=5",
+      "-r1",
+      "3",
+    )
+    expect run_command("forward p --trace --watch r1 --watch {cell}")
+      == refused("--watch: expected a register, or memory such as m5 or m0..m9, but found '{cell}'")
+  })
+}
+
 test "a reader that goes away ends the tool with 141" with scenarios {
   with_tool(() => {
     process = start_command(each("forward p", "forward p --trace"))

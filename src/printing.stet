@@ -9,7 +9,7 @@ pub spec fn cell_input(machine: Machine, cell: Cell) -> List<u8> {
   name_of(cell) + "=" + signed_decimal(machine.storage.get(cell))
 }
 
-spec fn name_of(cell: Cell) -> List<u8> {
+pub spec fn name_of(cell: Cell) -> List<u8> {
   match cell {
     :register(number) => "r" + signed_decimal(number)
     :word(address) => "m" + signed_decimal(address)

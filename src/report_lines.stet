@@ -64,7 +64,15 @@ spec fn summary_line(direction: Direction, steps: Int, ending: Ending) -> List<u
 spec fn stop_line(program: Program, stop: Stop) -> List<u8> {
   match stop {
     :break_at(address) => "# break at " + described(program, address)
+    :watched(change, address) =>
+      "# watched " + shown_change(change) + " at " + described(program, address)
   }
+}
+
+spec fn shown_change(change: Change) -> List<u8> {
+  claim is_one_line(result)
+
+  name_of(change.cell) + "=" + signed_decimal(change.before) + "->" + signed_decimal(change.after)
 }
 
 pub spec fn stuck_line(program: Program, machine: Machine, direction: Direction) -> List<u8> {

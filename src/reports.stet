@@ -4,7 +4,7 @@ part report_lines
 import ./changes { Change }
 import ./machine { Direction, Machine }
 import ./programs { Program }
-import ./states { cell_input, shows, state_lines, state_reads_back }
+import ./states { cell_input, name_of, shows, state_lines, state_reads_back }
 import ./stops { Stop }
 import ./storage { Cell }
 import ./texts { is_comment, is_one_line, joined }
@@ -39,6 +39,8 @@ pub fn render(
 
     text.add(match stop {
       :break_at(address) => "# break at {describe(program, address)}\n"
+      :watched(change, address) =>
+        "# watched {change_text(change)} at {describe(program, address)}\n"
     })
   }
 
@@ -98,7 +100,11 @@ pub fn trace_line(program: Program, direction: Direction, event: Event) -> Text 
   }
 }
 
-fn change_text(change: Change) -> Text { "{change.cell}={change.before}->{change.after}" }
+fn change_text(change: Change) -> Text {
+  claim result == shown_change(change)
+
+  "{change.cell}={change.before}->{change.after}"
+}
 
 fn describe(program: Program, address: Int) -> Text {
   claim result == described(program, address)

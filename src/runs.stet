@@ -19,9 +19,12 @@ pub data Request {
   steps: Steps? = none,  // Without this, the run goes as far as it can.
   is_traced: Bool = false,
   breaks: List<Text> = [],
+  watches: List<Text> = [],
 }
 
-fn Request.is_watched(self) -> Bool { @is_traced or not @breaks.is_empty() }
+fn Request.is_watched(self) -> Bool {
+  @is_traced or not @breaks.is_empty() or not @watches.is_empty()
+}
 
 pub data Outcome { machine: Machine, steps: Steps, met: List<Stop>, report: Text, has_faults: Bool }
 
@@ -118,7 +121,7 @@ pub fn perform<E>(program: Program, request: Request, print: fn([u8]) fails E) -
 
   direction = request.direction
   var machine = starting_machine(program, request)
-  asked = stops.parse(program, request.breaks) catch e { fail Refusal.bad_stop(e) }
+  asked = stops.parse(program, request.breaks, request.watches) catch e { fail Refusal.bad_stop(e) }
   Progress { steps, met } = take_steps(
     edit machine,
     program,

@@ -54,6 +54,14 @@ pub fn parse_register(text: Str) -> Register? {
 
 pub fn parse_address(text: Str) -> u16? { u16.of(try parse_number(try text.strip_prefix("m"))) }
 
+// Reads a word of memory or a block such as m0..m9, and returns its first and last addresses.
+pub fn parse_block(text: Str) -> (u16, u16)? {
+  (from, to) = text.cut_text("..")
+  first = try parse_address(from)
+  last = try parse_address(to else from)
+  if first <= last { (first, last) } else { none }
+}
+
 pub fn parse_cell(text: Str) -> Cell? {
   claim if cell_named(text) is some(cell) { result == cell }
 

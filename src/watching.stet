@@ -33,7 +33,7 @@ pub fn follow<E>(
       step = changes.take_step(edit machine, code, direction)
       taken += 1
       visit(:step(taken, step))
-      met = stops.met_by(machine.pc)
+      met = stops.met_by(step, machine.pc)
       if not met.is_empty() { return Progress { steps: taken, met } }
     } else {
       before = machine.idle
