@@ -558,6 +558,115 @@ test "a cell of any other form is refused" with scenarios {
   })
 }
 
+data Watching { steps: Int = 0, trace: Text = "", stops: Text = "" }
+
+// What a watcher should see of a run along this history, from the moment `start`. Outside the
+// history, the processor idles.
+fn watch_history(
+  history: [Model],
+  code: [Instruction],
+  direction: Direction,
+  start: Int,
+  limit: Int,
+  places: [Int],
+  cells: [Str],
+) -> Watching {
+  (last, undo) = (history.size - 1, if direction == :backward { "undo " } else { "" })
+  var seen = Watching {}, stretch: (Int, Int)? = none
+  while seen.steps < limit and seen.stops == "" {
+    from = start + direction.sign * seen.steps
+    to = from + direction.sign
+    seen.steps += 1
+    if min(from, to) < 0 or max(from, to) > last {
+      // A stretch's line is written again each time that it gets longer.
+      if stretch is not none {
+        seen.trace.truncate(seen.trace.trim_end().find_last('#') else 0)
+      }
+
+      (first, idle) = stretch else (seen.steps, from - from.clamp(0, last))
+      stretch = (first, idle)
+      seen.trace.add("# steps {first}..{seen.steps}: idle={idle}->{to - to.clamp(0, last)}\n")
+      continue
+    }
+
+    stretch = none
+    (before, after, address) = (history[from], history[to], history[min(from, to)].pc)
+    instruction = "{address} ({code[address]})"
+    seen.trace.add("# step {seen.steps}: {undo}{instruction}")
+    if places.has(after.pc) { seen.stops.add("# break at {after.pc} ({code[after.pc]})\n") }
+    for change in before.differences(after) {
+      seen.trace.add(" {change}")
+      if cells.has(change.cut('=').0) { seen.stops.add("# watched {change} at {instruction}\n") }
+    }
+
+    if before.jump != after.jump { seen.trace.add(" jump={before.jump}->{after.jump}") }
+    seen.trace.add("\n")
+  }
+
+  seen
+}
+
+test "a watched run is the plain one, with the trace and stops of a model" (
+  direction: Direction,
+  is_traced: Bool,
+  has_steps: Bool,
+) with scenarios {
+  with_tool(() => {
+    code = samples.any_code()
+    write_file("p", programs.encode(Program { scratch: programs.Scratch { registers: 2 }, code }))
+    lines = code.map(it => Line { opcode: it.opcode, a: it.a, b: it.b, constant: it.constant })
+    var model = Model {}, inputs = ""
+    for register in samples.busy_registers {
+      model.registers[register] = samples.any_word()
+      inputs.add(" r{register}={model.registers[register]}")
+    }
+
+    // A loop that's been spoiled may go on for longer than this history.
+    var history: List<Model> = [model]
+    while history.size <= 1000 and model.step(lines) { history.push(model) }
+    (last, has_ended) = (history.size - 1, history.size <= 1000)
+    start = Sim.below(if has_ended { last + 7 } else { 100 }) - 3
+    setup = if start < 0 { "backward" } else { "forward" }
+    state = run_command("{setup} p pc=0 -n {start.abs()}{inputs}")
+
+    var options = if is_traced { " --trace" } else { "" }
+    places = List.filled_by(Sim.below(3), _ => Int(Sim.below(code.size)))
+    for place in places { options.add(" --break {place}") }
+    var cells = List<Str>()
+    for _ in 0..Sim.below(3) {
+      (watch, named) = sim.one_of([
+        ("r0", "r0"),
+        ("r1", "r1"),
+        ("r15", "r15"),
+        ("r5", "r5"),
+        ("m0", "m0"),
+        ("m1..m3", "m1 m2 m3"),
+        ("m65535", "m65535"),
+      ])
+      options.add(" --watch {watch}")
+      cells.extend(named.words().list())
+    }
+
+    var limit = max(if direction == :forward { last - start } else { start }, 0)
+    if has_steps or not has_ended {
+      limit = sim.one_of([0, 1, 5, 300, 300])
+      options.add(" -n {limit}")
+    }
+
+    seen = watch_history(history, code, direction, start, limit, places, cells)
+    var expected = run_command("{direction.name} p -s - -n {seen.steps}", input: state.stdout)
+    (before, some(after)) = expected.stdout.cut_text("# ran ") else panic("the plain run failed")
+    (summary, verdict) = after.cut('\n')
+    trace = if is_traced { seen.trace } else { "" }
+    expected.stdout = "{trace}{before}# ran {summary}\n{seen.stops}{verdict else ""}"
+    watched = run_command("{direction.name} p -s -{options}", input: state.stdout)
+    expect watched == expected
+
+    back = run_command("{direction.opposite.name} p -s - -n {seen.steps}", input: watched.stdout)
+    expect state_in(back) == state_in(state)
+  })
+}
+
 test "a reader that goes away ends the tool with 141" with scenarios {
   with_tool(() => {
     process = start_command(each("forward p", "forward p --trace"))

@@ -69,6 +69,23 @@ pub fn Model.nonzero_cells(self, register_bits: Int, addresses: [Int]) -> List<T
   cells + addresses.filter_map(address => @memory.get(address).map(value => "m{address}={value}"))
 }
 
+// Every cell that differs in the other model, as NAME=THIS->OTHER.
+pub fn Model.differences(self, other: Model) -> List<Text> {
+  var cells = List<Text>()
+  for number, value in @registers {
+    if value != other.registers[number] {
+      cells.push("r{number}={value}->{other.registers[number]}")
+    }
+  }
+
+  for address in Set.of(@memory.keys() + other.memory.keys()).keys().sorted() {
+    (before, after) = (@memory.get(address) else 0, other.memory.get(address) else 0)
+    if before != after { cells.push("m{address}={before}->{after}") }
+  }
+
+  cells
+}
+
 // The addresses of the branches that no branch points back to from their target.
 pub fn unpaired_lines(lines: [Line]) -> List<Int> {
   var arrows = List<(Int, Int)>()
