@@ -104,8 +104,26 @@ fn read_state(file: cli.FileOrDash) -> StateFile {
     any io.Reader.read_all(_, _) returned bytes { result.bytes == bytes }
   }
 
-  bytes = io.reader_or_stdin(file.path()).read_all() catch e { fail refusal("{e.unquoted()}") }
+  bytes = {
+    var reader = io.reader_or_stdin(file.path())
+    skip_trace(edit reader)
+    reader.read_all()
+  } catch e {
+    fail refusal("{e.unquoted()}")
+  }
+
   StateFile { name: file.text(), bytes }
+}
+
+// A trace can be any length, so it's passed over instead of being held in memory. Its lines are
+// comments, and one that's too long or isn't ASCII is just left to be read with the state.
+fn skip_trace(edit reader: io.Reader) {
+  loop {
+    _ = reader.fill(1024)
+    (line, some(_)) = reader.buffered().cut('\n') else return
+    if not line.starts_with("# step") or not line.is_ascii() { return }
+    reader.skip(line.size + 1)
+  }
 }
 
 fn print(output: [u8]) {

@@ -558,6 +558,21 @@ test "a cell of any other form is refused" with scenarios {
   })
 }
 
+test "a state is read the same after a trace as after any other comment" with scenarios {
+  with_tool(() => {
+    rest: List<u8> = each(
+      concat(["\nr3=7\npc=1\n"]),
+      concat([" {"x".repeat(100_000)} r1=1\r\n# steps\npc=1\n"]),
+      concat(["\npc=1"]),
+      concat([" pc=1"]),
+      concat([[0xff], "\npc=1\n"]),
+    )
+    trace = "# step 1: 0 (bra +0)\n".repeat(each(0, 5000))
+    expect run_command("forward p -s - -n 0", input: concat([trace, "# step", rest]))
+      == run_command("forward p -s - -n 0", input: concat(["#", rest]))
+  })
+}
+
 data Watching { steps: Int = 0, trace: Text = "", stops: Text = "" }
 
 // What a watcher should see of a run along this history, from the moment `start`. Outside the

@@ -54,3 +54,17 @@ grep -qx '# ran 300,000,000 steps backward, and reached the start' out
 "$PROGRAM" assemble long.asm > long.ebb
 state_after forward long.ebb r2=1 | grep -qx r1=3000000
 state_after backward long.ebb | grep -qx r1=0
+state_after forward long.asm r2=1 --break bottom --watch m0..m65535 | grep -qx 'pc=1000001 jump=0 idle=0'
+grep -qx '# break at 1000001 (line 1000002: bz r2, -1000001)' out
+
+# A stop that's hundreds of millions of steps away is met, and the state is the plain run's.
+printf 'top: bnz r1, bottom\naddi r1, 1\nbottom: bne r1, r2, top\nexch r1, [r3]\n' > store.asm
+state_after forward store.asm r2=50000000 r3=65535 --steps 150,000,001 > plain
+state_after forward store.asm r2=50000000 r3=65535 --watch m0..m65535 --steps 999,999,999 | diff plain -
+grep -qx '# ran 150,000,001 steps forward, and reached the end' out
+grep -qx '# watched m65535=0->50000000 at 3 (line 4: exch r1, \[r3\])' out
+
+# A trace of 300 MB has a line for each step, and the whole output works as a state.
+[ "$("$PROGRAM" forward scramble.asm --state start --trace --steps 5,000,000 | grep -c '^# step ')" = 5000000 ]
+"$PROGRAM" forward scramble.asm --state start --trace --steps 5,000,000 |
+  state_after backward scramble.asm --state - --steps 5,000,000 | diff start -

@@ -29,8 +29,21 @@ expect_text out '# clean'
 expect_exit 2 "$PROGRAM" forward missing
 expect_text err 'no such file or folder'
 
+# This would take centuries, so its trace has to come as it goes, and stop when it can't be written.
+cat > endless.asm <<'END'
+outer:  bnz r1, again
+inner:  bnz r2, next
+        addi r2, 1
+next:   bnz r2, inner
+        addi r1, 1
+again:  bnz r1, outer
+END
+"$PROGRAM" forward endless.asm --trace | head -n 3 > out
+expect_text out '# step 3: 2 (line 3: addi r2, 1) r2=0->1'
+
 if [ -w /dev/full ]; then
   expect_exit 3 sh -c '"$PROGRAM" forward add.ebb > /dev/full'
+  expect_exit 3 sh -c '"$PROGRAM" forward endless.asm --trace > /dev/full'
 fi
 
 expect_exit 0 "$PROGRAM" --help
