@@ -1,6 +1,6 @@
 // Takes one step, and says what it changed.
 import ./instructions { Instruction }
-import ./machine { Direction, Jump, Machine }
+import ./machine { Direction, Jump, Machine, State, stepped }
 import ./storage { Cell, Storage }
 
 pub data Change { cell: Cell, before: u32, after: u32 }
@@ -12,8 +12,43 @@ pub data Step {
   jump_after: Jump,
 }
 
+pub spec fn is_change(change: Change, before: State, after: State) -> Bool {
+  change.before == before.storage.get(change.cell)
+    and change.after == after.storage.get(change.cell)
+    and change.before != change.after
+}
+
+// The instruction between two states is the one that the earlier of them is about to execute.
+pub spec fn address_between(before: State, after: State, direction: Direction) -> Int {
+  if direction == :forward { before.pc } else { after.pc }
+}
+
+spec fn rank(cell: Cell) -> Int {
+  match cell {
+    :register(number) => number
+    :word(address) => 16 + address
+  }
+}
+
+// The step has every change to any cell, each once and in order, and no others.
+pub spec fn is_record_of(step: Step, before: State, after: State, direction: Direction) -> Bool {
+  (first, second) = (step.changes[0], step.changes[1])
+  is_complete = every change: Change {
+    (first == change or second == change) == is_change(change, before, after)
+  }
+
+  is_complete
+    and not (first is some(one) and second is some(other) and rank(one.cell) >= rank(other.cell))
+    and step.address == address_between(before, after, direction)
+    and step.jump_before == before.jump
+    and step.jump_after == after.jump
+}
+
 pub fn take_step(edit machine: Machine, code: [Instruction], direction: Direction) -> Step {
   proved require machine.idle == 0 and not machine.is_blocked(code, direction)
+  claim never allocates
+  claim machine.state() == stepped((old machine).state(), code, direction)
+  claim is_record_of(result, (old machine).state(), machine.state(), direction)
 
   (address, jump_before) = (machine.next_address(direction), machine.jump)
   (first, second) = written_cells(machine.storage, code[address])

@@ -194,6 +194,14 @@ pub fn Machine.idle_for(
   may_wait: Bool,
 ) -> Steps {
   proved require not (may_wait and @would_overflow(direction, limit))
+  claim never allocates
+  claim @state() == State { ..(old self).state(), idle: old @idle + direction.sign * result }
+  claim result
+    == if may_wait and (old self).is_blocked(code, direction) {
+      limit
+    } else {
+      min(max(-direction.sign * old @idle, 0), limit)
+    }
 
   steps = if may_wait and @is_blocked(code, direction) {
     limit

@@ -152,13 +152,16 @@ fn run(options: Run, direction: Direction) -> Exit {
       }
   }
 
+  claim if (fails Failure { exit: :refused, .. }) { Stdout.write never called }
   claim if fails {
     read_program failed _ or read_state failed _ or runs.perform failed _ or io.with_stdout failed _
   }
 
   claim if succeeds {
     any runs.perform(_, _, _) returned outcome {
-      io.printed() == outcome.report.bytes and result.code == if outcome.has_faults { 1 } else { 0 }
+      (options.trace or io.printed() == outcome.report.bytes)
+        and (last Stdout.write(output) returned _ and output == outcome.report.bytes)
+        and result.code == if outcome.has_faults { 1 } else { 0 }
     }
   }
 

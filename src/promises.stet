@@ -21,12 +21,18 @@ spec fn overflows_idle(start: Machine, request: Request) -> Bool {
   request.steps is some(count) and request.direction.sign * start.idle + count >= 1 << 63
 }
 
-// It takes the steps that were asked for. If none were, it goes on for as long as it can.
+// It takes the steps that were asked for. If none were, it goes on for as long as it can. Only
+// meeting a stop ends it sooner.
 spec fn is_run_from(start: Machine, program: Program, request: Request, outcome: Outcome) -> Bool {
   (machine, direction) = (outcome.machine, request.direction)
   if not machine.is_after(start, program.code, direction, outcome.steps) { return false }
-  if request.steps is some(count) { return outcome.steps == count }
-  (has_stopped(program, machine, direction) or outcome.steps == (1 << 63) - 1)
+  has_met = not outcome.met.is_empty()
+  if has_met and request.breaks.is_empty() and request.watches.is_empty() { return false }
+  if request.steps is some(count) {
+    return outcome.steps == count or (has_met and outcome.steps < count)
+  }
+
+  (has_met or has_stopped(program, machine, direction) or outcome.steps == (1 << 63) - 1)
     and direction.sign * machine.idle <= max(direction.sign * start.idle, 0)
 }
 
@@ -79,12 +85,16 @@ spec fn names_every_fault(program: Program, direction: Direction, outcome: Outco
       or not is_stuck(program, machine, direction))
 }
 
+fn outcome_of(program: Program, request: Request) -> Outcome fails Refusal {
+  perform(program, request, _ => {})
+}
+
 // A second command, which has only what the first one printed, gets back to where that one began.
 pub fn second_command_undoes(program: Program, request: Request) -> Bool fails Refusal {
-  claim if perform(program, request, _ => {}) succeeds { succeeds and result }
+  claim if outcome_of(program, request) succeeds { succeeds and result }
 
   start = starting_machine(program, request)
-  there = perform(program, request, _ => {})
+  there = outcome_of(program, request)
   proof way_back_is_open(start, there.machine, program.code, request.direction, there.steps)
   undo = Request {
     direction: request.direction.opposite,
@@ -94,7 +104,31 @@ pub fn second_command_undoes(program: Program, request: Request) -> Bool fails R
 
   // The second command starts from the very machine that the first one ended with.
   proof printed_state_is_requested(program, undo, there.report, there.machine)
-  perform(program, undo, _ => {}).machine == start
+  outcome_of(program, undo).machine == start
+}
+
+// A watched run ends as the plain one does that takes as many steps. That one's report only lacks
+// the lines for the stops.
+pub fn watching_changes_nothing(program: Program, request: Request) -> Bool fails Refusal {
+  claim if outcome_of(program, request) succeeds { succeeds and result }
+
+  (start, direction) = (starting_machine(program, request), request.direction)
+  watched = outcome_of(program, request)
+  proof way_back_is_open(start, watched.machine, program.code, direction, watched.steps)
+  proof way_back_is_open(watched.machine, start, program.code, direction.opposite, watched.steps)
+  plain_request = Request {
+    direction,
+    state: request.state,
+    inputs: request.inputs,
+    steps: watched.steps,
+  }
+
+  plain = outcome_of(program, plain_request)
+  verdict = verdicts.judge(program, watched.machine, direction)
+  plain.machine == watched.machine
+    and plain.has_faults == watched.has_faults
+    and plain.report
+      == reports.render(program, watched.machine, direction, watched.steps, [], verdict)
 }
 
 proof fn printed_state_is_requested(

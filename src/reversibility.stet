@@ -2,9 +2,9 @@
 part of machine
 
 // A Machine whose numbers have no limits.
-spec data State { storage: Storage, pc: Int, jump: Int, idle: Int }
+pub spec data State { storage: Storage, pc: Int, jump: Int, idle: Int }
 
-spec fn Machine.state(self) -> State {
+pub spec fn Machine.state(self) -> State {
   State { storage: @storage, pc: @pc, jump: @jump, idle: @idle }
 }
 
@@ -12,7 +12,7 @@ spec fn moves_by(jump: Int) -> Int {
   if jump == 0 { 1 } else { jump }
 }
 
-spec fn blocked(state: State, code: [Instruction], direction: Direction) -> Bool {
+pub spec fn blocked(state: State, code: [Instruction], direction: Direction) -> Bool {
   address = if direction == :forward { state.pc } else { state.pc - moves_by(state.jump) }
   if not (0 <= address < code.size) { return true }
   distance = Int(state.storage.jump_of(code[address]))
@@ -34,10 +34,13 @@ pub spec fn Machine.is_valid(self, code: [Instruction]) -> Bool {
   inside(@state(), code) and consistent(@state(), code)
 }
 
-spec fn stepped(state: State, code: [Instruction], direction: Direction) -> State {
-  if state.idle != 0 or blocked(state, code, direction) {
-    return State { ..state, idle: state.idle + direction.sign }
-  }
+// Whether the next step only counts in `idle`.
+pub spec fn idles(state: State, code: [Instruction], direction: Direction) -> Bool {
+  state.idle != 0 or blocked(state, code, direction)
+}
+
+pub spec fn stepped(state: State, code: [Instruction], direction: Direction) -> State {
+  if idles(state, code, direction) { return State { ..state, idle: state.idle + direction.sign } }
 
   if direction == :forward {
     instruction = code[state.pc]
@@ -55,7 +58,7 @@ spec fn stepped(state: State, code: [Instruction], direction: Direction) -> Stat
   }
 }
 
-spec fn after(state: State, code: [Instruction], direction: Direction, steps: Int) -> State {
+pub spec fn after(state: State, code: [Instruction], direction: Direction, steps: Int) -> State {
   if steps <= 0 {
     state
   } else {
@@ -135,7 +138,7 @@ proof fn run_is_undone(state: State, code: [Instruction], direction: Direction, 
   }
 }
 
-proof fn run_stays_valid(state: State, code: [Instruction], direction: Direction, steps: Int) {
+pub proof fn run_stays_valid(state: State, code: [Instruction], direction: Direction, steps: Int) {
   require inside(state, code), consistent(state, code), steps >= 0
   claim inside(after(state, code, direction, steps), code)
   claim consistent(after(state, code, direction, steps), code)

@@ -5,10 +5,10 @@ import ./machine { Direction, IdleOverflow, Machine, Steps, max_steps, way_back_
 import ./programs { Program }
 import ./reports { report_is_readable, report_text, stuck_line, uncleared_line, unpaired_line }
 import ./states { BadState, after_loading, assigned_all, shows }
-import ./stops { BadStop, Stop, Stops }
+import ./stops { BadStop, Stop, Stops, are_understood }
 import ./storage { Cell, Storage }
 import ./verdicts { is_cleared, is_declared, is_unpaired }
-import ./watching { Progress }
+import ./watching { Event, Progress, no_stops_are_met, stopped_truly, went_far_enough }
 
 pub data StateFile { name: Text, bytes: List<u8> }
 
@@ -22,9 +22,7 @@ pub data Request {
   watches: List<Text> = [],
 }
 
-fn Request.is_watched(self) -> Bool {
-  @is_traced or not @breaks.is_empty() or not @watches.is_empty()
-}
+fn Request.has_stops(self) -> Bool { not @breaks.is_empty() or not @watches.is_empty() }
 
 pub data Outcome { machine: Machine, steps: Steps, met: List<Stop>, report: Text, has_faults: Bool }
 
@@ -78,33 +76,84 @@ fn take_steps<E>(
   stops: Stops,
   print: fn([u8]) fails E,
 ) -> Progress fails IdleOverflow | E {
-  proved require machine.is_consistent(program.code)
+  proved require machine.is_valid(program.code), request.has_stops() or stops.is_empty()
+  spec start = old machine
+  claim (fails IdleOverflow) == overflows_idle(start, request)
+  claim if fails IdleOverflow or not request.is_traced { print_event never called }
+  claim if fails { fails IdleOverflow or print_event failed _ }
+  claim if succeeds {
+    machine.is_valid(program.code)
+      and machine.is_after(start, program.code, request.direction, result.steps)
+      and went_far_enough(start, machine, program.code, request.direction, request.steps, result)
+      and stopped_truly(
+        start.state(),
+        program.code,
+        request.direction,
+        stops,
+        result.steps,
+        result.met,
+      )
+      and (request.has_stops() or result.met.is_empty())
+  }
 
   direction = request.direction
-  if request.is_watched() {
+  progress = if request.is_traced {
     watching.follow(edit machine, program.code, direction, request.steps, stops, event => {
-      if request.is_traced { print(reports.trace_line(program, direction, event)) }
+      print_event(program, direction, event, print)
     })
+  } else if request.has_stops() {
+    watching.follow(edit machine, program.code, direction, request.steps, stops, _ => {})
   } else if request.steps is some(count) {
     machine.run(program.code, direction, count)
     Progress { steps: count }
   } else {
     Progress { steps: machine.advance(program.code, direction, max_steps) }
   }
+
+  prove if not request.has_stops() {
+    stopped_truly(start.state(), program.code, direction, stops, progress.steps, [])
+  } by {
+    no_stops_are_met(start.state(), program.code, direction, stops, progress.steps)
+  }
+
+  prove progress.met.is_empty() or progress.met.has(progress.met[0])
+  progress
+}
+
+// This has a name so that claims can say when a trace is printed.
+fn print_event<E>(program: Program, direction: Direction, event: Event, print: fn([u8]) fails E) {
+  print(reports.trace_line(program, direction, event))
 }
 
 // If the run is traced, each line of that is passed to `print` as it happens.
 pub fn perform<E>(program: Program, request: Request, print: fn([u8]) fails E) -> Outcome
     fails Refusal | E {
   claim if starting_machine(program, request) returns start {
-    if overflows_idle(start, request) {
-      fails
+    if overflows_idle(start, request)
+        or not are_understood(program, request.breaks, request.watches) {
+      fails Refusal
     } else {
-      succeeds and is_run_from(start, program, request, result)
+      not (fails Refusal) and if succeeds { is_run_from(start, program, request, result) }
     }
   } else {
-    fails
+    fails Refusal
   }
+
+  claim if succeeds {
+    starting_machine(program, request) returns start
+      and stops.parse(program, request.breaks, request.watches) returns asked
+      and stopped_truly(
+        start.state(),
+        program.code,
+        request.direction,
+        asked,
+        result.steps,
+        result.met,
+      )
+  }
+
+  claim if fails Refusal or not request.is_traced { print_event never called }
+  claim if fails { fails Refusal or print_event failed _ }
 
   claim if succeeds {
     shows(result.report, result.machine) and result.machine.is_valid(program.code)

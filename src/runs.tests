@@ -16,4 +16,7 @@ test "a second command undoes a run from the edges of what's accepted" {
   }
 
   expect second_command_undoes(program, request)
+
+  watched = Request { ..request, is_traced: true, breaks: ["1"], watches: ["m65535"] }
+  expect second_command_undoes(program, watched) and watching_changes_nothing(program, watched)
 }

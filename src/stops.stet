@@ -25,7 +25,33 @@ pub BadStop is Shown {
   }
 }
 
+pub spec fn are_understood(program: Program, breaks: [Text], watches: [Text]) -> Bool {
+  (every place in breaks { address_of(program, place) is not none }) and every text in watches {
+    syntax.parse_register(text) is not none or syntax.parse_block(text) is not none
+  }
+}
+
+spec fn names_cell(text: Text, cell: Cell) -> Bool {
+  match cell {
+    :register(number) => syntax.parse_register(text) == number
+    :word(address) => syntax.parse_block(text) is some((first, last)) and first <= address <= last
+  }
+}
+
 pub fn parse(program: Program, breaks: [Text], watches: [Text]) -> Stops fails BadStop {
+  claim succeeds == are_understood(program, breaks, watches)
+  claim if succeeds {
+    every address: Int {
+      result.breaks_at(address) == any place in breaks { address_of(program, place) == address }
+    }
+  }
+
+  claim if succeeds {
+    every cell: Cell {
+      result.watches(cell) == any text in watches { names_cell(text, cell) }
+    }
+  }
+
   var stops = Stops {
     places: List.filled(program.code.size, false),
     registers: [false; register_count],
@@ -65,8 +91,21 @@ pub fn Stops.watches(self, cell: Cell) -> Bool {
   }
 }
 
+pub spec fn Stops.is_empty(self) -> Bool {
+  (every address: Int { not @breaks_at(address) }) and every cell: Cell { not @watches(cell) }
+}
+
 // The stops that a step met, if it left `pc` here, in the order that they're reported.
 pub fn Stops.met_by(self, step: Step, pc: Address) -> List<Stop> {
+  claim every stop: Stop {
+    result.has(stop) == match stop {
+      :break_at(address) => address == pc and @breaks_at(pc)
+      :watched(change, address) => address == step.address
+        and @watches(change.cell)
+        and (step.changes[0] == change or step.changes[1] == change)
+    }
+  }
+
   var met = List<Stop>()
   if @breaks_at(pc) { met.push(:break_at(pc)) }
   for slot in step.changes {
