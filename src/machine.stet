@@ -132,6 +132,7 @@ inline fn Machine.sprint(
 
   var address = @next_address(direction), left = limit
   while left >= 2 {
+    // Each pass begins between jumps, where single steps would have led.
     invariant left <= limit and @jump == 0 and @idle == 0
     invariant facing(@storage, address, direction)
       == after((old self).state(), code, direction, limit - left)

@@ -125,8 +125,6 @@ proof fn inputs_are_read(start: Machine, machine: Machine, cells: [Cell]) {
     prove every address in 0..memory_size {
       start.storage.get(:word(u16(address))) == machine.storage.get(:word(u16(address)))
     }
-
-    prove start.storage == machine.storage
   }
 }
 

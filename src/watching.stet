@@ -54,6 +54,8 @@ pub fn follow<E>(
   var taken: Steps = 0
   while taken < limit {
     invariant taken <= limit and machine.state() == after(start, code, direction, taken)
+
+    // No stop has been passed, and the steps that are left can't take `idle` too far.
     invariant meets_none(start, code, direction, stops, taken)
     invariant if steps is none {
       direction.sign * machine.idle <= max(direction.sign * start.idle, 0)
