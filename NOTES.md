@@ -24,11 +24,10 @@ None.
 - A paused run doesn't list its scratch, and says "not finished". If the program has a branch without a partner, it says "not clean" and exits with 1.
 - A program with a branch that has no partner still runs. It's only stuck if that branch is taken.
 - A branch by a distance of 0 is its own partner, and does nothing.
-- Without `--steps`, a run never idles, and pauses after 2^63 - 1 steps.
+- Without `--steps`, a run never idles, and pauses after 2^63 - 1 steps unless a stop comes first.
 - Only a program's first refused instruction, or a source's first mistake, is reported.
-- A PROGRAM whose name ends in `.asm` is a source. It runs as its assembled bytes would, and the output gives each instruction's line.
-- `--trace` prints a line for each step and what it changed, and one for each unbroken stretch of idle steps, even if `idle` passes through 0 in it.
-- `--break` stops a run after the first step that leaves `pc` there, and `--watch` after the first that changes the cell. An idle step meets neither. The report lists the stops that the last step met.
+- Only a lowercase `.asm` marks a source.
+- A stretch of idle steps is one line of a trace even if `idle` passes through 0 in it.
 - A break's address is written as a value of `pc` is, so it may be in hex. A label after the last instruction names no instruction, so it's refused.
 - A watched block is written as in `scratch`, with its lower end first.
 - `--steps` takes commas only exactly as a report prints them, so `+1,504` and `01,504` are refused.

@@ -41,16 +41,58 @@ Sorting has to keep a record of the order that it erases, and trusts that record
 
 examples/ also has running totals in memory, and a cipher that decrypts when it's run backward.
 
+## Find what dirtied a scratch cell
+A file whose name ends in `.asm` runs without being assembled first, and then you're told each instruction's line. This run leaves something in r3, so save it:
+
+    $ ebb forward examples/sort.asm r1=5 r2=3 > dirty
+    $ tail -n 2 dirty
+    # scratch not cleared: r3=1
+    # not clean
+
+Now run back from there, and watch that cell. The run stops as soon as it has undone the last change to it:
+
+    $ ebb backward examples/sort.asm --state dirty --watch r3
+    r1=3
+    r2=5
+    r3=0
+    pc=2 jump=0 idle=0
+    # ran 2 steps backward, and paused
+    # watched r3=1->0 at 2 (line 7: xori r3, 1)
+    # not finished
+
+So line 7 dirtied it. If the cell still isn't 0, give that output to the same command as its `--state`, to go back to the change before. To see how the run got there, trace it:
+
+    $ ebb forward examples/sort.asm r1=5 r2=3 --trace --break endif
+    # step 1: 0 (line 5: bge r2, r1, +3)
+    # step 2: 1 (line 6: swap r1, r2) r1=5->3 r2=3->5
+    # step 3: 2 (line 7: xori r3, 1) r3=0->1
+    r1=3
+    r2=5
+    r3=1
+    pc=3 jump=0 idle=0
+    # ran 3 steps forward, and paused
+    # break at 3 (line 8: bz r3, -3)
+    # not finished
+
 ## The command
-    ebb forward  PROGRAM [NAME=VALUE...] [--steps N] [--state FILE]
-    ebb backward PROGRAM [NAME=VALUE...] [--steps N] [--state FILE]
+    ebb forward  PROGRAM [NAME=VALUE...] [--steps N] [--state FILE] [--trace] [--break PLACE]... [--watch CELL]...
+    ebb backward PROGRAM [NAME=VALUE...] [--steps N] [--state FILE] [--trace] [--break PLACE]... [--watch CELL]...
     ebb assemble SOURCE > PROGRAM
 
-`forward` begins at the start of the program and `backward` at its end, with everything at 0. `--state` and the inputs change that. An input is `r1=5`, `m100=0xff`, `r2=-1`, or one of `pc`, `jump` and `idle`. To write a state by hand, put inputs in a file, give `pc` exactly once, and end with a newline.
+PROGRAM is a program's bytes, or a source if its name ends in `.asm`. `forward` begins at the start of the program and `backward` at its end, with everything at 0. `--state` and the inputs change that. An input is `r1=5`, `m100=0xff`, `r2=-1`, or one of `pc`, `jump` and `idle`. To write a state by hand, put inputs in a file, give `pc` exactly once, and end with a newline.
 
-A run goes as far as it can, or takes exactly `--steps` steps, up to 2^63 - 1. It's **clean** if it reached the end (or, going backward, the start), all declared scratch is 0, and no branch pair is mismatched. The exit code is 0 if it's clean or merely paused, 1 if it's not clean, 2 if the program or an input was refused, and 3 if output was lost.
+A run goes as far as it can, or takes exactly `--steps` steps, up to 2^63 - 1. You can paste that count from a report, as in `--steps 1,504`. A run is **clean** if it reached the end (or, going backward, the start), all declared scratch is 0, and no branch pair is mismatched. The exit code is 0 if it's clean or merely paused, 1 if it's not clean, 2 if the program or an input was refused, and 3 if output was lost.
 
 It takes 2 to 3 seconds for a billion steps, in under 1 MB for a small program.
+
+### Watching a run
+- **`--trace`** prints a line for each step as the run goes, with what it changed: registers in number order, then memory, then `jump`. A backward step says `undo`, and shows the instruction as it's written. An unbroken stretch of idle steps gets one line, such as `# steps 5..1000: idle=0->996`.
+- **`--break PLACE`** stops after the first step that leaves `pc` there, even in the middle of a jump. That's just before the instruction going forward, and just after undoing it going backward. PLACE is an instruction's address, or its label in a source.
+- **`--watch CELL`** stops after the first step that changes the value of a register, a word of memory or any word of a block such as `m0..m9`.
+
+You can repeat and combine them. The first stop ends the run, even if `--steps` asked for more, and the report lists each stop that the last step met: the break, and then the cells. A run never stops before its first step, or at an idle one, so repeating a command on its output goes on to the next stop.
+
+Apart from those lines, the output and exit code are those of a plain run of as many steps, and all of the output works as a `--state`. A longer trace takes no more memory, to print or to read back. Looking for stops takes about 10 seconds for a billion steps, and a trace prints several million lines a second.
 
 ## The processor
 There are 16 registers, `r0` to `r15`, and 65,536 words of memory, `m0` to `m65535`. All hold 32 bits. Arithmetic wraps, comparisons are unsigned, and an address is the low 16 bits of a register.
@@ -88,35 +130,41 @@ In assembly language, `#` begins a comment and `name:` is a label. `scratch r3, 
 **Undoing a run**
 - Every instruction's inverse restores all the registers and memory.
 - From any state that the command accepts, N steps in one direction and then N in the other restore every bit. The one run that's refused is one that would take `idle` past 2^63 - 1, and the way back never is.
-- That holds across two commands too. Whatever a run prints is accepted as a `--state`, and reads back exactly, so going the other way for as many steps ends where the first run began.
+- That holds across two commands too. Whatever state and report a run prints are accepted as a `--state`, and read back exactly, so going the other way for as many steps ends where the first run began. Reading past a trace ahead of them is only tested.
 
 **Running**
 - Each instruction computes what the table says, and each branch is taken when it says.
 - A run starts from the state and inputs that it's given, if their numbers are in plain decimal.
-- It takes exactly `--steps` steps. Without that, it doesn't idle, and it only pauses after 2^63 - 1 steps.
-- Taking steps allocates no memory, and the fast loop ends in the same state as single steps would.
+- Unless it meets a stop, it takes exactly `--steps` steps. Without that option, it doesn't idle, and it only pauses at a stop or after 2^63 - 1 steps.
+- Taking steps allocates no memory in a run that isn't watched, and the fast loop ends in the same state as single steps would.
+
+**Watching**
+- A watched run has the final state, exit code and report of the plain run with as many steps, apart from the lines for its stops.
+- No step before the last met a stop, and the report's stops are just the ones that the last step met. Idle steps meet none.
+- The steps that a trace is written from cover the run, each once and in order. Each has every change that it made to any cell or to `jump`, and no others. Writing them as lines is only tested.
 
 **The report**
 - It has the line `# clean` exactly if the run reached the end (or, going backward, the start), all its declared scratch is 0, and every branch's target points back.
 - It has a line for the uncancelled jump that a run is stuck at, for every branch without a partner, and, unless the run is paused, for every uncleared scratch cell.
 - If it has any of those, it says `# not clean` and the exit code is 1. Otherwise the exit code is 0. A run that's refused, or whose output is lost, exits with 2 or 3.
-- A run prints that report, and nothing else, on standard output.
+- A run prints that report last on standard output, and without `--trace` it prints nothing else. A run that's refused prints nothing there.
 
 **Programs**
-- A program is accepted exactly if it's well formed, with the table's opcodes, and has none of the instructions that are refused above. Its instructions and scratch are then just the ones in its file.
+- A program's bytes are accepted exactly if they're well formed, with the table's opcodes, and have none of the instructions that are refused above. Its instructions and scratch are then just the ones in its file.
 - Each instruction that's refused for destroying information really does take two different states to the same one.
 - No program or input can crash the tool, short of running out of memory.
 
 ### Where the proofs stop
 They begin at the options that the command-line library has parsed and the bytes that were read, and end at the bytes that are handed to standard output and the code that `main` returns. If a pipe's reader goes away, as with `| head`, the runtime ends the tool with 141 instead. The proofs trust Stet's compiler and libraries.
 
-The claims state this page again in Stet, and it's for a reader to see that they agree with it: [src/format.stet](src/format.stet) has a program's bytes, [src/effects.stet](src/effects.stet) the instructions, [src/reversibility.stet](src/reversibility.stet) a step, and [src/promises.stet](src/promises.stet) a whole run. No rule above is left to a check at run time.
+The claims state this page again in Stet, and it's for a reader to see that they agree with it: [src/format.stet](src/format.stet) has a program's bytes, [src/effects.stet](src/effects.stet) the instructions, [src/reversibility.stet](src/reversibility.stet) a step, [src/stopping.stet](src/stopping.stet) stops and traces, and [src/promises.stet](src/promises.stet) a whole run. No rule above is left to a check at run time.
 
 ## What's only tested
-- The assembler, and the bytes that it writes. Each opcode is compared with bytes that were written out by hand.
-- Reading the command line, and the file that `--state` names.
+- The assembler, with the line numbers and labels that it finds, and the bytes that it writes. Each opcode is compared with bytes that were written out by hand.
+- Reading the command line, including which instruction or cells a PLACE or a CELL names, and the file that `--state` names.
+- The text of a trace, that a stretch of idle steps is never split, and that stops are listed in order and once each.
 - Inputs that are in hex, that have a `+`, or that give a cell a negative value.
 - Refusing a state or an input that can't be read, a printed state that's cut short, and a file with several states in it.
 - How an instruction is spelled in a report, the words of a refusal, and which of 2 and 3 a failure exits with.
 
-The tests also compare runs, reports and exit codes with a plain model, and the cipher with its published test vector. The speed, and the memory of the command as a whole, were only measured by hand.
+The tests also compare runs, traces, stops, reports and exit codes with a plain model, and the cipher with its published test vector. The speed, and the memory of the command as a whole, were only measured by hand.
