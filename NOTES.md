@@ -1,7 +1,7 @@
 # Notes
 
 ## Open questions about the spec
-None.
+- Is it all right that `muli` refuses an even constant, including 0? Its ticket puts no limit on K. But an even K takes x and x + 2^31 to the same product, so no step could undo it, and rules 1 and 2 win. A generator or a hash with an even multiplier can't be written with `muli`.
 
 ## Rules that must always hold
 1. Running forward and then backward by the same number of steps restores every bit, and so does the other order. It doesn't matter where the run began, or whether it met the program's end or a mismatched branch.
@@ -14,6 +14,8 @@ None.
 8. No stop is missed or invented, and no change is missing from a trace.
 9. A refused run prints nothing on standard output, not even a trace.
 10. A run without `--trace`, `--break` or `--watch` isn't slowed by them.
+11. A step forward over `muli` leaves the low 32 bits of the exact product in its register, and changes no other cell.
+12. A program without `muli` assembles to the same bytes, gives the same output and runs as fast as it did before `muli` was added.
 
 ## Other rules
 - A state shows the cells that aren't 0, and the registers that the program uses.
@@ -26,6 +28,7 @@ None.
 - A branch by a distance of 0 is its own partner, and does nothing.
 - Without `--steps`, a run never idles, and pauses after 2^63 - 1 steps unless a stop comes first.
 - Only a program's first refused instruction, or a source's first mistake, is reported.
+- A `muli` by an even constant is refused even if no run would reach it, or its register would be too small to lose a bit.
 - Only a lowercase `.asm` marks a source.
 - A stretch of idle steps is one line of a trace even if `idle` passes through 0 in it.
 - A break's address is written as a value of `pc` is, so it may be in hex. A label after the last instruction names no instruction, so it's refused.
