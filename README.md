@@ -104,11 +104,12 @@ There are 16 registers, `r0` to `r15`, and 65,536 words of memory, `m0` to `m655
 | `swap a, b` | 06 | swaps two registers |
 | `exch a, [b]` | 07 | swaps a with the word of memory at b |
 | `addi`, `subi`, `xori`, `roli`, `rori` `a, 5` | 11 to 15 | the first five, with a constant for b |
+| `muli a, 5` | 16 | `a *= 5`, for an odd constant |
 | `bra label` | 20 | always branches |
 | `bz`, `bnz` `a, label` | 21, 22 | branches if a is 0, or isn't |
 | `beq`, `bne`, `blt`, `bge` `a, b, label` | 23 to 26 | branches if `a == b`, `a != b`, `a < b`, `a >= b` |
 
-`add`, `sub`, `xor`, `rol`, `ror` and `exch` would destroy information if a and b were the same register, so a program that has one of those is refused.
+`add`, `sub`, `xor`, `rol`, `ror` and `exch` would destroy information if a and b were the same register, so a program that has one of those is refused. So is one with a `muli` by an even constant, including 0, which would lose a's top bit. Any odd constant can be undone, and `muli r1, -1` negates r1.
 
 **Branches come in pairs.** After each step, `pc` moves on by the `jump` register, or by 1 if that's 0. A branch that's taken adds its distance to `jump`. So it has to land on a branch that points back and is also taken, which returns `jump` to 0. If it doesn't, the pair is mismatched, and the run is stuck there. The same pair makes an `if` or a loop: if a run falls into the lower branch and that's taken, it goes round again.
 

@@ -118,7 +118,10 @@ fn Statement.resolve(self, address: Size, labels: Map<Text, Size>) -> Instructio
     else => fail :operand_count(@opcode)
   }
 
-  if destroys_information(@opcode, a, b) { fail :flaw(:destructive(@opcode, a)) }
+  if destroys_information(@opcode, a, b, constant) {
+    fail :flaw(:destructive(@opcode, a, constant))
+  }
+
   Instruction { opcode: @opcode, a, b, constant }
 }
 

@@ -59,6 +59,9 @@ test "of any mistakes, the first is reported just as if it were the only one" (
 
 test listing {
   "\nsub r1, r1"        => "line 2: sub r1, r1 would destroy information"
+  "\nmuli r1, -2"       => "line 2: muli r1, 4294967294 would destroy information, since its constant is even"
+  "muli r1, r2"         => "line 1: expected a 32-bit number, but found 'r2'"
+  "muli: bra muli"      => "bra +0"
   "mov r1, r2"          => "line 1: there's no instruction called mov"
   "add r1"              => "line 1: expected operands as in add r1, r2"
   "add r1, 5"           => "line 1: expected a register from r0 to r15, but found '5'"

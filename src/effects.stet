@@ -38,6 +38,7 @@ spec fn effect(
     :xor | :xori => with_value(storage, :register(a), x ^ operand)
     :rol | :roli => with_value(storage, :register(a), rotated(x, operand % 32))
     :ror | :rori => with_value(storage, :register(a), rotated(x, 32 - operand % 32))
+    :muli => with_value(storage, :register(a), u32(x * constant % (1 << 32)))
     :swap => with_value(with_value(storage, :register(a), y), :register(b), x)
     :exch => with_value(with_value(storage, :register(a), storage.get(word)), word, x)
     :bra | :bz | :bnz | :beq | :bne | :blt | :bge => storage
@@ -68,7 +69,8 @@ pub proof fn instruction_is_as_documented(storage: Storage, instruction: Instruc
   rotations_agree(storage.registers[a], constant)
 }
 
-// Two states that the instruction would merge, if both its operands were this register.
+// Two states that the instruction would merge, if both its operands were this register, or if it
+// multiplied this register by an even number.
 spec fn merged_by(opcode: Opcode, register: Register) -> (Storage, Storage) {
   (first, second): (u32, u32) = match opcode {
     :rol => (4, 64)
@@ -88,7 +90,7 @@ spec fn merged_by(opcode: Opcode, register: Register) -> (Storage, Storage) {
 
 // Each instruction that's refused takes two different states to the same one.
 pub proof fn refusal_is_needed(opcode: Opcode, a: Register, b: Register, constant: u32) {
-  require destroys_information(opcode, a, b)
+  require destroys_information(opcode, a, b, constant)
 
   (one, other) = (merged_by(opcode, a).0, merged_by(opcode, a).1)
   claim one != other

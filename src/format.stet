@@ -18,6 +18,7 @@ spec fn is_instruction_at(bytes: [u8], offset: Int) -> Bool {
     0x01..=0x05 | 0x07 => constant == 0 and a != b
     0x06 => constant == 0
     0x11..=0x15 | 0x21 | 0x22 => b == 0
+    0x16 => b == 0 and constant % 2 == 1
     0x20 => a == 0 and b == 0
     0x23..=0x26 => true
     else => false
@@ -46,6 +47,7 @@ spec fn documented_byte(opcode: Opcode) -> u8 {
     :xori => 0x13
     :roli => 0x14
     :rori => 0x15
+    :muli => 0x16
     :bra => 0x20
     :bz => 0x21
     :bnz => 0x22

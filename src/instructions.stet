@@ -28,6 +28,7 @@ pub table Opcode | byte: u8 | form: Form {
   xori           | 0x13     | :constant
   roli           | 0x14     | :constant
   rori           | 0x15     | :constant
+  muli           | 0x16     | :constant    // a *= the constant
   bra            | 0x20     | :branch      // always add the constant to the jump register
   bz             | 0x21     | :branch_one  // if a == 0
   bnz            | 0x22     | :branch_one  // if a != 0
@@ -38,12 +39,14 @@ pub table Opcode | byte: u8 | form: Form {
 }
 
 pub data Instruction { opcode: Opcode, a: Register = 0, b: Register = 0, constant: u32 = 0 }
-  where not destroys_information(opcode, a, b)
+  where not destroys_information(opcode, a, b, constant)
 
 // An instruction that changes a is undone with the help of b, so b has to survive it. Swapping a
-// register with itself changes nothing, and a branch only reads its registers.
-pub fn destroys_information(opcode: Opcode, a: Register, b: Register) -> Bool {
-  a == b and opcode is :add | :sub | :xor | :rol | :ror | :exch
+// register with itself changes nothing, and a branch only reads its registers. Multiplying by an
+// even number pushes a's top bit out of the word.
+pub fn destroys_information(opcode: Opcode, a: Register, b: Register, constant: u32) -> Bool {
+  (a == b and opcode is :add | :sub | :xor | :rol | :ror | :exch)
+    or (opcode == :muli and constant % 2 == 0)
 }
 
 // Returns the instruction that undoes this one's change to the registers and memory.
@@ -57,11 +60,23 @@ pub inline fn Instruction.inverse(self) -> Instruction {
     :subi => :addi
     :roli => :rori
     :rori => :roli
+    :muli => return Instruction { ..self, constant: reciprocal(@constant) }
     :xor | :xori | :swap | :exch => @opcode
     :bra | :bz | :bnz | :beq | :bne | :blt | :bge => @opcode
   }
 
   Instruction { ..self, opcode }
+}
+
+// The word whose product with this one wraps to 1. An odd number is its own reciprocal in its low 3
+// bits, and each round of Newton's method doubles how many bits are right.
+fn reciprocal(odd: u32) -> u32 {
+  proved require odd % 2 == 1
+  claim result % 2 == 1
+
+  var guess = odd
+  for _ in 0..4 { guess = guess *% (2 -% odd *% guess) }
+  guess
 }
 
 // How far a branch jumps, in instructions.

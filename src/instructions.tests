@@ -22,6 +22,15 @@ fn merges_states(line: Line) -> Bool {
 
 test "an instruction is refused exactly if it merges two states" {
   (opcode, b) = (each(Opcode.all), each(1, 2))
-  line = Line { opcode, a: 1, b, constant: 3 }
-  expect destroys_information(opcode, 1, u8(b)) == merges_states(line)
+  constant: u32 = each(0, 1, 2, 3, 6, 0x8000_0000, 0xffff_fffe, 0xffff_ffff)
+  line = Line { opcode, a: 1, b, constant }
+  expect destroys_information(opcode, 1, u8(b), constant) == merges_states(line)
+}
+
+test reciprocal {
+  1           => 1
+  3           => 0xaaaa_aaab
+  1_664_525   => 4_276_115_653
+  0x0100_0193 => 0x359c_449b
+  0xffff_ffff => 0xffff_ffff
 }

@@ -19,6 +19,11 @@ fn rotated_left(value: Int, count: Int) -> Int {
   bits
 }
 
+// Long multiplication, a bit at a time, since the exact product may not fit in an Int.
+fn product(value: Int, factor: Int) -> Int {
+  if factor == 0 { 0 } else { (product(value, factor / 2) * 2 + factor % 2 * value) % word }
+}
+
 // Returns false, and changes nothing, at the end of the program or at a jump that isn't cancelled.
 pub fn Model.step(edit self, lines: [Line]) -> Bool {
   line = lines.get(@pc) else return false
@@ -46,6 +51,7 @@ pub fn Model.step(edit self, lines: [Line]) -> Bool {
     :roli => rotated_left(a, constant)
     :ror => rotated_left(a, -b)
     :rori => rotated_left(a, -constant)
+    :muli => product(a, constant)
     :swap => b
     :exch => @memory.swap_remove(b % 65_536) else 0
     else => a

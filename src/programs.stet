@@ -41,7 +41,7 @@ pub type Flaw =
   | unknown_opcode(u8)
   | unknown_register(u8)
   | unused_field
-  | destructive(Opcode, Register)
+  | destructive(Opcode, Register, constant: u32)
 
 pub Refusal is Shown {
   fn text(self) -> Text {
@@ -60,8 +60,9 @@ pub Flaw is Shown {
       :unknown_opcode(byte) => "there's no opcode 0x{byte.hex(2)}"
       :unknown_register(byte) => "there's no register r{byte}"
       :unused_field => "a field that it doesn't use isn't 0"
-      :destructive(opcode, register) => {
-        "{instructions.spell(opcode, register, register, 0)} would destroy information"
+      :destructive(opcode, register, constant) => {
+        hint = if opcode == :muli { ", since its constant is even" } else { "" }
+        "{instructions.spell(opcode, register, register, constant)} would destroy information{hint}"
       }
     }
   }
@@ -120,7 +121,7 @@ fn decode_instruction(record: [u8]) -> Instruction fails Flaw {
     fail :unused_field
   }
 
-  if destroys_information(opcode, a, b) { fail :destructive(opcode, a) }
+  if destroys_information(opcode, a, b, constant) { fail :destructive(opcode, a, constant) }
   Instruction { opcode, a, b, constant }
 }
 

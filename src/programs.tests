@@ -33,6 +33,7 @@ const documented: List<(Text, [u8; 8])> = [
   ("xori r1, 261", [0x13, 1, 0, 0, 5, 1, 0, 0]),
   ("roli r1, 261", [0x14, 1, 0, 0, 5, 1, 0, 0]),
   ("rori r1, 261", [0x15, 1, 0, 0, 5, 1, 0, 0]),
+  ("muli r1, 261", [0x16, 1, 0, 0, 5, 1, 0, 0]),
   ("bra +3", [0x20, 0, 0, 0, 3, 0, 0, 0]),
   ("bz r1, +3", [0x21, 1, 0, 0, 3, 0, 0, 0]),
   ("bnz r1, +3", [0x22, 1, 0, 0, 3, 0, 0, 0]),
@@ -65,6 +66,10 @@ test "decoding undoes encoding" (scratch: Scratch) {
 test refusal_of {
   [0x02, 3, 3, 0, 0, 0, 0, 0]   => "instruction 1: sub r3, r3 would destroy information"
   [0x07, 0, 0, 0, 0, 0, 0, 0]   => "instruction 1: exch r0, [r0] would destroy information"
+  [0x16, 3, 0, 0, 6, 1, 0, 0]   => "instruction 1: muli r3, 262 would destroy information, since its constant is even"
+  [0x16, 0, 0, 0, 0, 0, 0, 0]   => "instruction 1: muli r0, 0 would destroy information, since its constant is even"
+  [0x16, 0, 0, 0, 1, 0, 0, 0]   => "accepted"
+  [0x16, 1, 2, 0, 3, 0, 0, 0]   => "instruction 1: a field that it doesn't use isn't 0"
   [0x06, 3, 3, 0, 0, 0, 0, 0]   => "accepted"
   [0x12, 0, 0, 0, 9, 0, 0, 0]   => "accepted"
   [0x00, 1, 2, 0, 0, 0, 0, 0]   => "instruction 1: there's no opcode 0x00"

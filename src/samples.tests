@@ -15,7 +15,7 @@ fn any_instruction(is_branch: Bool, constant: u32) -> Instruction {
     opcode = sim.one_of(Opcode.all.filter(each => each.form.is_branch == is_branch))
     a = if opcode.form.uses_a { sim.one_of(busy_registers) } else { 0 }
     b = if opcode.form.uses_b { sim.one_of(busy_registers) } else { 0 }
-    if destroys_information(opcode, a, b) { continue }
+    if destroys_information(opcode, a, b, constant) { continue }
     return Instruction {
       opcode,
       a,

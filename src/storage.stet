@@ -52,6 +52,7 @@ pub inline fn Storage.apply(edit self, instruction: Instruction) {
     :xori => @registers[a] ^= constant
     :roli => @registers[a] = @registers[a].rotate_left(constant % 32)
     :rori => @registers[a] = @registers[a].rotate_right(constant % 32)
+    :muli => @registers[a] = @registers[a] *% constant
     :bra | :bz | :bnz | :beq | :bne | :blt | :bge => {}
   }
 }
@@ -67,8 +68,8 @@ pub inline fn Storage.jump_of(self, instruction: Instruction) -> i32 {
     :bne => a != b
     :blt => a < b
     :bge => a >= b
-    :add | :sub | :xor | :rol | :ror | :swap | :exch => false
-    :addi | :subi | :xori | :roli | :rori => false
+    // Listing the other opcodes here gives each step a second jump table, which is much slower.
+    else => false
   }
 
   if is_taken { instruction.distance() } else { 0 }

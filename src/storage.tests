@@ -14,6 +14,18 @@ test "arithmetic wraps at 32 bits, and leaves its second operand alone" {
   expect result_of(each(:xor, :xori), 0b110, 0b011) == (0b101, 0b011)
 }
 
+test "muli keeps the low 32 bits of the product" {
+  expect result_of(:muli, 5, 0xffff_ffff).0 == 0xffff_fffb
+  expect result_of(:muli, 0x811c_9dc5, 0x0100_0193).0 == 0x050c_5d1f
+  expect result_of(:muli, 0xffff_ffff, 0xffff_ffff).0 == 1
+}
+
+test "muli by any odd constant is undone" (value: u32, bits: u32) {
+  instruction = Instruction { opcode: :muli, a: 1, constant: bits | 1 }
+  product = result_of(:muli, value, instruction.constant).0
+  expect result_of(:muli, product, instruction.inverse().constant).0 == value
+}
+
 test "a rotation goes round as often as it's asked to" {
   by: u32 = each(4, 36, 0xffff_ffe4)
   expect result_of(each(:rol, :roli), 0x1234_5678, by) == (0x2345_6781, by)
