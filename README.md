@@ -39,7 +39,7 @@ Sorting has to keep a record of the order that it erases, and trusts that record
     # scratch not cleared: r3=1
     # not clean
 
-examples/ also has running totals in memory, and a cipher that decrypts when it's run backward.
+examples/ also has running totals in memory, a cipher that decrypts when it's run backward, and a random number generator that runs back to its seed.
 
 ## Find what dirtied a scratch cell
 A file whose name ends in `.asm` runs without being assembled first, and then you're told each instruction's line. This run leaves something in r3, so save it:

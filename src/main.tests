@@ -836,6 +836,17 @@ test "a file that two runs added their states to is refused" with scenarios {
   })
 }
 
+// These are the draws from a seed of 0 that Numerical Recipes lists for this generator.
+test "the generator makes its published draws, and runs back to its seed" with scenarios {
+  draws = [0, 0x3c6e_f35f, 0x4750_2932, 0xd1cc_f6e9, 0xaaf9_5334, 0x6252_e503]
+  (first, count) = (each(0, 2), each(0, 1, 3))
+  (seed, last) = ("r1={draws[first]} r2={count} r3=0", "r1={draws[first + count]} r2={count} r3=0")
+  with_examples(() => {
+    expect results("forward random {seed}") == last
+    expect results("backward random {last}") == seed
+  })
+}
+
 test "the cipher agrees with its published test vector" with scenarios {
   key = "r3={0x0302_0100} r4={0x0b0a_0908} r5={0x1312_1110} r6={0x1b1a_1918} r7=0 r8=0"
   plain = "r1={0x3b72_6574} r2={0x7475_432d} {key}"

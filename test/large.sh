@@ -49,6 +49,18 @@ END
 "$PROGRAM" backward count.ebb r1=100000000 r2=100000000 > out
 grep -qx '# ran 300,000,000 steps backward, and reached the start' out
 
+# A generator is run back through 50 million draws. The last was worked out by repeated squaring.
+cat > draws.asm <<'END'
+top:    bnz r3, bottom
+        muli r1, 1664525
+        addi r1, 1013904223
+        addi r3, 1
+bottom: bne r3, r2, top
+END
+state_after forward draws.asm r1=2027 r2=50000000 > middle
+grep -qx r1=598818923 middle
+state_after backward draws.asm --state middle | grep -qx r1=2027
+
 # A program of a million instructions, with a jump across all of them.
 { echo 'top: bz r2, bottom'; yes 'addi r1, 3' | head -n 1000000; echo 'bottom: bz r2, top'; } > long.asm
 "$PROGRAM" assemble long.asm > long.ebb
