@@ -134,7 +134,7 @@ In assembly language, `#` begins a comment and `name:` is a label. `scratch r3, 
 - That holds across two commands too. Whatever state and report a run prints are accepted as a `--state`, and read back exactly, so going the other way for as many steps ends where the first run began. Reading past a trace ahead of them is only tested.
 
 **Running**
-- Each instruction computes what the table says, and each branch is taken when it says.
+- Each instruction computes what the table says, and each branch is taken when it says. For `muli`, that's the low 32 bits of the exact product, with no other cell changed.
 - A run starts from the state and inputs that it's given, if their numbers are in plain decimal.
 - Unless it meets a stop, it takes exactly `--steps` steps. Without that option, it doesn't idle, and it only pauses at a stop or after 2^63 - 1 steps.
 - Taking steps allocates no memory in a run that isn't watched, and the fast loop ends in the same state as single steps would.

@@ -68,16 +68,36 @@ pub inline fn Instruction.inverse(self) -> Instruction {
   Instruction { ..self, opcode }
 }
 
-// The word whose product with this one wraps to 1. An odd number is its own reciprocal in its low 3
+// The word whose product with this one wraps to 1. An odd number is its own reciprocal in its low 2
 // bits, and each round of Newton's method doubles how many bits are right.
 fn reciprocal(odd: u32) -> u32 {
   proved require odd % 2 == 1
-  claim result % 2 == 1
+  claim result % 2 == 1 and odd *% result == 1
 
   var guess = odd
-  for _ in 0..4 { guess = guess *% (2 -% odd *% guess) }
+  for round in 0..4 {
+    invariant ends_in_one(odd *% guess, 2 << round)
+
+    proof products_regroup(odd, guess, 2 -% odd *% guess)
+    proof round_doubles_bits(odd *% guess, round)
+    guess = guess *% (2 -% odd *% guess)
+  }
+
   guess
 }
+
+spec fn ends_in_one(word: u32, bits: Int) -> Bool {
+  require 0 <= bits <= 32
+
+  word % (1 << bits) == 1
+}
+
+proof fn round_doubles_bits(product: u32, round: Int) {
+  require 0 <= round < 4, ends_in_one(product, 2 << round)
+  claim ends_in_one(product *% (2 -% product), 4 << round)
+}
+
+pub proof fn products_regroup(x: u32, y: u32, z: u32) { claim (x *% y) *% z == x *% (y *% z) }
 
 // How far a branch jumps, in instructions.
 pub fn Instruction.distance(self) -> i32 { i32.wrap(@constant) }

@@ -115,6 +115,10 @@ pub proof fn instruction_is_undone(storage: Storage, instruction: Instruction) {
 
   operation_is_undone(storage.registers[instruction.a], storage.registers[instruction.b])
   operation_is_undone(storage.registers[instruction.a], instruction.constant)
+  (word, factor, undoing) =
+    (storage.registers[instruction.a], instruction.constant, instruction.inverse().constant)
+  instructions.products_regroup(word, factor, undoing)
+  instructions.products_regroup(word, undoing, factor)
 }
 
 proof fn step_is_undone(state: State, code: [Instruction], direction: Direction) {
