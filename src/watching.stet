@@ -55,8 +55,10 @@ pub fn follow<E>(
   while taken < limit {
     invariant taken <= limit and machine.state() == after(start, code, direction, taken)
 
-    // No stop has been passed, and the steps that are left can't take `idle` too far.
+    // No stop has been passed.
     invariant meets_none(start, code, direction, stops, taken)
+
+    // The steps that are left can't take `idle` too far.
     invariant if steps is none {
       direction.sign * machine.idle <= max(direction.sign * start.idle, 0)
     } else {
