@@ -60,9 +60,15 @@ pub inline fn Instruction.inverse(self) -> Instruction {
     :subi => :addi
     :roli => :rori
     :rori => :roli
-    :muli => return Instruction { ..self, constant: reciprocal(@constant) }
     :xor | :xori | :swap | :exch => @opcode
-    :bra | :bz | :bnz | :beq | :bne | :blt | :bge => @opcode
+    // This is muli and the branches, which share an `else` for speed, as in Storage.apply.
+    else => {
+      if @opcode == :muli {
+        return Instruction { ..self, constant: reciprocal(@constant) }
+      }
+
+      @opcode
+    }
   }
 
   Instruction { ..self, opcode }

@@ -52,8 +52,9 @@ pub inline fn Storage.apply(edit self, instruction: Instruction) {
     :xori => @registers[a] ^= constant
     :roli => @registers[a] = @registers[a].rotate_left(constant % 32)
     :rori => @registers[a] = @registers[a].rotate_right(constant % 32)
-    :muli => @registers[a] = @registers[a] *% constant
-    :bra | :bz | :bnz | :beq | :bne | :blt | :bge => {}
+    // A branch changes no cell. If muli is named in an arm, the hot loop takes two jump tables a
+    // step instead of one, and any program is up to twice as slow.
+    else => if opcode == :muli { @registers[a] = @registers[a] *% constant }
   }
 }
 
@@ -68,8 +69,8 @@ pub inline fn Storage.jump_of(self, instruction: Instruction) -> i32 {
     :bne => a != b
     :blt => a < b
     :bge => a >= b
-    // Listing the other opcodes here gives each step a second jump table, which is much slower.
-    else => false
+    :add | :sub | :xor | :rol | :ror | :swap | :exch => false
+    :addi | :subi | :xori | :roli | :rori | :muli => false
   }
 
   if is_taken { instruction.distance() } else { 0 }
