@@ -131,23 +131,23 @@ In assembly language, `#` begins a comment and `name:` is a label. `scratch r3, 
 **Undoing a run**
 - Every instruction's inverse restores all the registers and memory.
 - From any state that the command accepts, N steps in one direction and then N in the other restore every bit. The one run that's refused is one that would take `idle` past 2^63 - 1, and the way back never is.
-- That holds across two commands too. Whatever state and report a run prints are accepted as a `--state`, and read back exactly, so going the other way for as many steps ends where the first run began. Reading past a trace ahead of them is only tested.
+- That holds across two commands too. The state that a run prints is accepted and read back exactly, so going the other way for as many steps ends where the first run began.
 
 **Running**
 - Each instruction computes what the table says, and each branch is taken when it says. For `muli`, that's the low 32 bits of the exact product, with no other cell changed.
-- A run starts from the state and inputs that it's given, if their numbers are in plain decimal.
-- Unless it meets a stop, it takes exactly `--steps` steps. Without that option, it doesn't idle, and it only pauses at a stop or after 2^63 - 1 steps.
-- Taking steps allocates no memory in a run that isn't watched, and the fast loop ends in the same state as single steps would.
+- A run starts from the state and inputs that it's given, if their numbers are in plain decimal and no register or word is given a negative one.
+- Unless it meets a stop, it takes exactly `--steps` steps. Without that option, it adds no idle steps, and it only pauses at a stop or after 2^63 - 1 steps.
+- Taking steps allocates no memory in a run that isn't watched, and the shortcuts that it takes for speed end in the same state as single steps would.
 
 **Watching**
 - A watched run has the final state, exit code and report of the plain run with as many steps, apart from the lines for its stops.
 - No step before the last met a stop, and the report's stops are just the ones that the last step met. Idle steps meet none.
-- The steps that a trace is written from cover the run, each once and in order. Each has every change that it made to any cell or to `jump`, and no others. Writing them as lines is only tested.
+- Every step is handed to the trace once and in order, with exactly the changes that it made to any cell or to `jump`. Printing them, with none left out, is only tested.
 
 **The report**
-- It has the line `# clean` exactly if the run reached the end (or, going backward, the start), all its declared scratch is 0, and every branch's target points back.
+- A run's report is its final state and the `#` lines after it. It has the line `# clean` exactly if the run reached the end (or, going backward, the start), all its declared scratch is 0, and every branch's target points back.
 - It has a line for the uncancelled jump that a run is stuck at, for every branch without a partner, and, unless the run is paused, for every uncleared scratch cell.
-- If it has any of those, it says `# not clean` and the exit code is 1. Otherwise the exit code is 0. A run that's refused, or whose output is lost, exits with 2 or 3.
+- If it has any of those, it says `# not clean` and the exit code is 1. Otherwise the exit code is 0. A run that's refused exits with 2 or 3. The exit code for lost output, as on a full disk, is only tested.
 - A run prints that report last on standard output, and without `--trace` it prints nothing else. A run that's refused prints nothing there.
 
 **Programs**
@@ -156,16 +156,20 @@ In assembly language, `#` begins a comment and `name:` is a label. `scratch r3, 
 - No program or input can crash the tool, short of running out of memory.
 
 ### Where the proofs stop
-They begin at the options that the command-line library has parsed and the bytes that were read, and end at the bytes that are handed to standard output and the code that `main` returns. If a pipe's reader goes away, as with `| head`, the runtime ends the tool with 141 instead. The proofs trust Stet's compiler and libraries.
+They begin at the parsed options, the program and the text of the state. So the rules above rely on two jobs that are only tested: assembling a source into the instructions and scratch that you wrote, and getting all of a state's text from its file or pipe, with or without a trace ahead of it.
+
+They end at the bytes that are handed to standard output and the code that `main` returns. If a pipe's reader goes away, as with `| head`, the runtime ends the tool with 141 instead. The proofs trust Stet's compiler and libraries.
 
 The claims state this page again in Stet, and it's for a reader to see that they agree with it: [src/format.stet](src/format.stet) has a program's bytes, [src/effects.stet](src/effects.stet) the instructions, [src/reversibility.stet](src/reversibility.stet) a step, [src/stopping.stet](src/stopping.stet) stops and traces, and [src/promises.stet](src/promises.stet) a whole run. No rule above is left to a check at run time.
 
 ## What's only tested
 - The assembler, with the line numbers and labels that it finds, and the bytes that it writes. Each opcode is compared with bytes that were written out by hand.
-- Reading the command line, including which instruction or cells a PLACE or a CELL names, and the file that `--state` names.
+- Reading the command line, including which instruction or cells a PLACE or a CELL names.
+- Reading the file or pipe that `--state` names, and skipping a trace in it.
 - The text of a trace, that a stretch of idle steps is never split, and that stops are listed in order and once each.
 - Inputs that are in hex, that have a `+`, or that give a cell a negative value.
 - Refusing a state or an input that can't be read, a printed state that's cut short, and a file with several states in it.
-- How an instruction is spelled in a report, the words of a refusal, and which of 2 and 3 a failure exits with.
+- How an instruction is spelled in a report, and the words of a refusal.
+- That a refusal exits with 2 rather than 3, and that lost output exits with 3.
 
 The tests also compare runs, traces, stops, reports and exit codes with a plain model, and the cipher with its published test vector. The speed, and the memory of the command as a whole, were only measured by hand.
