@@ -28,3 +28,33 @@ Each of these slips was made in a copy, and `stet prove` still passed. The progr
 - Dropping the memory lines at the top of a `--state` that has no trace, or refusing any state of over 1,000 bytes.
 - Leaving the idle steps out of a trace.
 - Exiting with 1, and not 3, when the report of a run that isn't clean couldn't be written.
+
+## 2027-01-07, a second review, at 45f200a
+**No bug found.** This one looked where the first didn't.
+
+### What was tried
+- **Mistakes in sources.** 60,000 sources with up to three typos each, against a grammar that was written for this review. 53,985 were refused with the right line, and the rest gave the right bytes. Also Unicode spaces, UTF-16, and other assemblers' comments.
+- **States that no run printed.** 20,000 were given by hand, in mid-jump, with jumps of 2^31, and with `idle` and `--steps` at their limits. The 10,087 runs that were accepted all came back exactly, and the rest printed nothing on standard output.
+- **Known answers.** 427 inputs to the Fibonacci, generator, cipher and totals examples, each run both ways against separate arithmetic. They included all 65,536 words, and 2^32 - 1 passes, which took 22 to 26 seconds for 21 billion steps.
+- **Reading a state.** Two traced outputs cut at every byte, with LF and with CR LF, and traces of each length up to 3,999 steps. Also a file that was renamed over, overwritten or deleted while it was being read. Each gave the right answer or was refused.
+- **The surroundings.** A terminal, sockets, non-blocking pipes, a small stack, a limit on file size, and runs that were suspended or killed. A killed run's output was never accepted as a state by itself.
+- **The command line.** About 100 odd spellings of options, numbers and file names. Tens of thousands of breaks or watches took under a second.
+
+### For the owner to decide
+These add to the list above. Each run here says `# clean` and exits with 0, though the user wouldn't want its answer.
+
+9. **An `if` whose body changes its own condition can run twice, with no mismatched pair reported.** With `r1=1`, this leaves r1 at 4294967295, where a student would expect 0 or a mismatch:
+
+       if:    bz r1, endif
+              subi r1, 1
+       endif: bz r1, if
+
+   It isn't counted as a bug, since README.md says that a run goes round again if the lower branch is taken, and the run is undone exactly. But it's a likely first mistake, and README.md doesn't warn that it can pass as clean.
+10. **A whole state followed by part of another is blended.** This gives the seed as 18026106, which is neither 7 nor 8:
+
+        { ebb forward examples/random.asm r1=7 r2=3
+          ebb forward examples/random.asm r1=8 r2=5 | head -n 1
+        } | ebb backward examples/random.asm --state -
+
+    It also happens when a second run is appended with `>>` and runs out of room, though that run exits with 3. NOTES.md asks for exactly one `pc` so that "two runs' states aren't blended", and this gets past that rule. It isn't counted as a bug, since a hand-written state may have cells after its `pc`, and nobody can be relying on appending: a whole second state is refused.
+11. **A finished state doesn't start the program again.** `ebb forward examples/random.asm r1=7 r2=3 | ebb forward examples/random.asm --state - r2=5` looks like five more draws, but makes none, since `pc` is still at the end. The report does say `ran 0 steps`. Adding `pc=0` is what's needed, and README.md doesn't show that.
