@@ -1,7 +1,7 @@
 # Notes
 
 ## Open questions about the spec
-- Is it all right that `muli` refuses an even constant, including 0? Its ticket puts no limit on K. But an even K takes x and x + 2^31 to the same product, so no step could undo it, and rules 1 and 2 win. A generator or a hash with an even multiplier can't be written with `muli`.
+None.
 
 ## Rules that must always hold
 1. Running forward and then backward by the same number of steps restores every bit, and so does the other order. It doesn't matter where the run began, or whether it met the program's end or a mismatched branch.
@@ -28,7 +28,7 @@
 - A branch by a distance of 0 is its own partner, and does nothing.
 - Without `--steps`, a run never idles, and pauses after 2^63 - 1 steps unless a stop comes first.
 - Only a program's first refused instruction, or a source's first mistake, is reported.
-- A `muli` by an even constant is refused even if no run would reach it, or its register would be too small to lose a bit.
+- A `muli` by an even constant, 0 included, is refused even if no run would reach it, or its register would be too small to lose a bit.
 - Only a lowercase `.asm` marks a source.
 - A stretch of idle steps is one line of a trace even if `idle` passes through 0 in it.
 - A break's address is written as a value of `pc` is, so it may be in hex. A label after the last instruction names no instruction, so it's refused.
