@@ -836,6 +836,36 @@ test "a file that two runs added their states to is refused" with scenarios {
   })
 }
 
+test "a state with a piece of another after it is refused" with scenarios {
+  with_examples(() => {
+    whole = run_command("forward random r1=7 r2=3").stdout
+    expect whole.starts_with("r1=2630631676\n")
+    expect run_command("backward random --state -", input: whole + "r1=3074369515\n")
+      == refused("-: r1=3074369515: r1 is given twice, so there may be more than one state")
+  })
+}
+
+test "two spellings of a cell are one name, even if the command line overrides it" with scenarios {
+  with_tool(() => {
+    write_file("fetch.asm", "exch r1, [r2]\n")
+    expect run_command("forward fetch.asm --state - m16=2", input: "m0x10=1\nr2=16\nm16=1\npc=0\n")
+      == refused("-: m16=1: m16 is given twice, so there may be more than one state")
+  })
+}
+
+test "a name may be repeated in a comment, or on the command line" with scenarios {
+  with_tool(() => {
+    write_file("fetch.asm", "exch r1, [r2]\n")
+    state = "m0=5\nm1=7\n# my run\n\n# step 1: 0 (line 1: exch r1, [r2]) r1=3->7 m1=7->3\n"
+      + "r1=3 # r1=4\r\npc=0\nr2=0\n  # r2=8"
+    expect run_command("forward fetch.asm --state - r2=9 r2=1", input: state) == printed(0, [
+      "r1=7\nr2=1\nm0=5\nm1=3\npc=1 jump=0 idle=0",
+      "# ran 1 step forward, and reached the end",
+      "# clean",
+    ])
+  })
+}
+
 // These are the draws from a seed of 0 that Numerical Recipes lists for this generator.
 test "the generator makes its published draws, and runs back to its seed" with scenarios {
   draws = [0, 0x3c6e_f35f, 0x4750_2932, 0xd1cc_f6e9, 0xaaf9_5334, 0x6252_e503]
