@@ -22,6 +22,13 @@ spec fn inputs_on(line: [u8]) -> List<List<u8>> { line.cut('#').0.word_list() }
 
 spec fn inputs_in(lines: [List<u8>]) -> List<List<u8>> { lines.flat_map(line => inputs_on(line)) }
 
+spec fn inputs_of(text: Str) -> List<List<u8>> { inputs_in(text.lines().map(line => line.bytes)) }
+
+// Whether the machine has the value that this input gives, so that giving it again changes nothing.
+spec fn is_in_effect(machine: Machine, input: [u8]) -> Bool {
+  (assigned(machine, input) else machine) == machine
+}
+
 pub spec fn assigned_all(machine: Machine, inputs: [List<u8>]) -> Machine? {
   first = inputs.first() else return machine
   assigned_all(try assigned(machine, first), inputs[1..])

@@ -66,6 +66,9 @@ fn uses_register(instruction: Instruction, number: Int) -> Bool {
 // failed would pass for a state of all zeros, and two states would be blended into a third.
 pub fn load(edit machine: Machine, text: Str) fails BadState {
   claim if after_loading(old machine, text) is some(expected) { succeeds and machine == expected }
+  claim if succeeds {
+    every input in inputs_of(text) { is_in_effect(machine, input) }
+  }
 
   var has_pc = false
   for index, line in text.lines() {

@@ -1,3 +1,4 @@
+import sim
 import ./machine { Direction }
 import ./samples
 
@@ -52,6 +53,40 @@ test "several states in one text are never blended into one that wasn't printed"
   text =
     printed.map(machine => render(machine, code)).join(if has_comments { "# clean\n" } else { "" })
   if reread(text) is some(machine) { expect printed.has(machine) }
+}
+
+// There are few of these, so that a list of them often has one twice.
+table Target | spellings: Str {
+  r0         | "r0 r00"
+  r1         | "r1 r01"
+  m0         | "m0 m-0 m0x0"
+  m1         | "m1 m+1 m01"
+  m65535     | "m65535 m0xffff m0xFFFF"
+  pc         | "pc"
+  jump       | "jump"
+  idle       | "idle"
+}
+
+test "a state is accepted just if no name is repeated, and then all its inputs take effect" (
+  drawn: List<(Target, u8)>,
+) {
+  var inputs = copy drawn
+  if not drawn.any(it => it.0 == :pc) { inputs.insert(Sim.below(drawn.size + 1), (:pc, 1)) }
+  var text = ""
+  for (target, value) in inputs {
+    name = sim.one_of(target.spellings.words().list())
+    number = if Sim.below(2) == 0 { "{value}" } else { "0x{value.hex(2)}" }
+    gap = sim.one_of([" ", "\t", "\n", "\r\n", " # r1=9 pc=9\n", "\n\n# m0=9\n"])
+    text.add("{name}={number}{gap}")
+  }
+
+  machine = reread(text + "\n")
+  expect (machine is none) == (Set.of(inputs.map(it => it.0)).size < inputs.size)
+  shown = render(machine else return, [])
+  for (target, value) in inputs {
+    expect (shown.words().filter_map(it => it.strip_prefix("{target.name}=")).first() else "0")
+      == "{value}"
+  }
 }
 
 test "any state that a run reaches is accepted" (direction: Direction, steps: u8) {
