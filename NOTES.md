@@ -16,10 +16,12 @@ None.
 10. A run without `--trace`, `--break` or `--watch` isn't slowed by them.
 11. A step forward over `muli` leaves the low 32 bits of the exact product in its register, and changes no other cell.
 12. A program without `muli` assembles to the same bytes, gives the same output and runs as fast as it did before `muli` was added.
+13. Every input in an accepted state takes effect, whichever line it's on, unless the command line overrides it.
 
 ## Other rules
 - A state shows the cells that aren't 0, and the registers that the program uses.
-- A `--state` has to have exactly one `pc`, so that the empty output of a refused run isn't taken for a state, and two runs' states aren't blended. Inputs override it, and of two inputs with one name the last wins.
+- A `--state` has to have a `pc`, so that the empty output of a refused run isn't taken for a state.
+- A `--state` that gives a name twice is refused even if the command line overrides that name. The message has the second input as it's written, and the name as a run would print it.
 - If a `--state`'s last line begins with `pc=`, it has to end with a newline. Otherwise a state that was cut short, as from `pc=12` to `pc=1`, would pass for a whole one.
 - A state is refused if `pc` is outside the program (unless it's in a jump with one end inside), or if `idle` isn't 0 where the machine could have moved.
 - Scratch may start out nonzero, so that a run that wasn't clean can be undone.

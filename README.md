@@ -79,7 +79,9 @@ So line 7 dirtied it. If the cell still isn't 0, give that output to the same co
     ebb backward PROGRAM [NAME=VALUE...] [--steps N] [--state FILE] [--trace] [--break PLACE]... [--watch CELL]...
     ebb assemble SOURCE > PROGRAM
 
-PROGRAM is a program's bytes, or a source if its name ends in `.asm`. `forward` begins at the start of the program and `backward` at its end, with everything at 0. `--state` and the inputs change that. An input is `r1=5`, `m100=0xff`, `r2=-1`, or one of `pc`, `jump` and `idle`. To write a state by hand, put inputs in a file, give `pc` exactly once, and end with a newline.
+PROGRAM is a program's bytes, or a source if its name ends in `.asm`. `forward` begins at the start of the program and `backward` at its end, with everything at 0. `--state` and the inputs change that. An input is `r1=5`, `m100=0xff`, `r2=-1`, or one of `pc`, `jump` and `idle`. Inputs on the command line override the state, and there the last of two with one name wins.
+
+To write a state by hand, put inputs in a file, give `pc`, and end with a newline. A state that gives any name twice is refused, even with the same value. Two spellings of one cell, such as `m16` and `m0x10`, are one name, and comments don't count.
 
 A run goes as far as it can, or takes exactly `--steps` steps, up to 2^63 - 1. You can paste that count from a report, as in `--steps 1,504`. A run is **clean** if it reached the end (or, going backward, the start), all declared scratch is 0, and no branch pair is mismatched. The exit code is 0 if it's clean or merely paused, 1 if it's not clean, 2 if the program or an input was refused, and 3 if output was lost.
 
@@ -125,6 +127,7 @@ In assembly language, `#` begins a comment and `name:` is a label. `scratch r3, 
 - **A paused run exits with 0,** as a clean one does. A script that may pause a run has to look for the line `# clean`.
 - **A program's bytes don't give their length.** A file that's cut short between two instructions runs as a shorter program, and can be called clean.
 - **A state isn't tied to its program,** so you can mend a program and carry on. But another program's state is accepted too if its `pc` fits, and so is one that has lost lines above its `pc`, whose cells are then 0.
+- **A stray piece that repeats no name is taken as part of a state.** If a line such as `m5=9` is appended to a state that has no m5, that can't be told from a hand-written state, and the run can be called clean.
 - **Only LF and CR LF end a line.** In a source that uses CR alone, the first comment swallows all the rest without a warning.
 
 ## What's proved

@@ -832,7 +832,7 @@ test "a file that two runs added their states to is refused" with scenarios {
     expect first.contains("m1=") and not second.contains("m1=")
     write_file("log", first + second)
     expect run_command("backward totals -s log")
-      == refused("log: pc is given twice, so there's more than one state")
+      == refused("log: r1=2: r1 is given twice, so there may be more than one state")
   })
 }
 

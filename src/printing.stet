@@ -43,6 +43,9 @@ spec fn shown_registers(machine: Machine, code: [Instruction], count: Int) -> Li
     if machine.storage.registers[number] != 0 { result.has(:register(u8(number))) }
   }
 
+  claim every cell in result { cell is :register(shown) and shown < count }
+  claim result.all_distinct(cell => cell)
+
   if count == 0 { return [] }
   number = count - 1
   earlier = shown_registers(machine, code, number)
@@ -55,6 +58,9 @@ spec fn shown_words(machine: Machine, count: Int) -> List<Cell> {
   claim every address in 0..count {
     if machine.storage.memory[address] != 0 { result.has(:word(u16(address))) }
   }
+
+  claim every cell in result { cell is :word(shown) and shown < count }
+  claim result.all_distinct(cell => cell)
 
   if count == 0 { return [] }
   address = count - 1
@@ -128,10 +134,31 @@ proof fn inputs_are_read(start: Machine, machine: Machine, cells: [Cell]) {
   }
 }
 
-proof fn pc_is_given_once(machine: Machine, cells: [Cell]) {
-  claim (cell_inputs(machine, cells) + position_inputs(machine)).count(is_pc) == 1
+proof fn cell_is_named(machine: Machine, cell: Cell) {
+  claim name_in(cell_input(machine, cell)) == :cell(cell)
+}
 
-  prove every cell in cells { not is_pc(cell_input(machine, cell)) }
+proof fn position_is_named(machine: Machine) {
+  inputs = position_inputs(machine)
+  claim name_in(inputs[0]) == :pc and name_in(inputs[1]) == :jump and name_in(inputs[2]) == :idle
+
+  cut_join("pc", '=', signed_decimal(machine.pc))
+  cut_join("jump", '=', signed_decimal(machine.jump))
+  cut_join("idle", '=', signed_decimal(machine.idle))
+}
+
+proof fn names_are_given_once(machine: Machine, cells: [Cell]) {
+  require cells.all_distinct(cell => cell)
+
+  inputs = cell_inputs(machine, cells) + position_inputs(machine)
+  claim gives_pc(inputs) and not repeats_a_name(inputs)
+
+  position_is_named(machine)
+  prove every index in 0..cells.size { name_in(inputs[index]) == :cell(cells[index]) } by {
+    cell_is_named(machine, cells[index])
+  }
+
+  prove name_in(inputs[cells.size]) == :pc
 }
 
 proof fn words_are_inputs(lines: [List<u8>]) {
@@ -181,7 +208,7 @@ pub proof fn state_reads_back(machine: Machine, code: [Instruction], comments: [
   inputs_add_up(cell_inputs(machine, cells), [position_line(machine)])
   inputs_add_up(state_lines(machine, code), comments)
   prove inputs_in(lines) == cell_inputs(machine, cells) + position_inputs(machine)
-  pc_is_given_once(machine, cells)
+  names_are_given_once(machine, cells)
   prove joined(lines)[0] == lines[0][0]
   prove lines[0][0] < 128
   prove every blank: Machine {

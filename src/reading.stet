@@ -5,10 +5,8 @@ part of states
 // The machine after loading this text into it.
 pub spec fn after_loading(machine: Machine, text: [u8]) -> Machine? {
   inputs = inputs_in(text.line_list())
-  if text.starts_with("\u{feff}") or inputs.count(is_pc) != 1 or ends_in_open_pc_line(text) {
-    return none
-  }
-
+  if text.starts_with("\u{feff}") or ends_in_open_pc_line(text) { return none }
+  if not gives_pc(inputs) or repeats_a_name(inputs) { return none }
   assigned_all(machine, inputs)
 }
 
@@ -17,6 +15,33 @@ spec fn ends_in_open_pc_line(text: [u8]) -> Bool {
 }
 
 spec fn is_pc(input: [u8]) -> Bool { input.starts_with("pc=") }
+
+spec fn gives_pc(inputs: [List<u8>]) -> Bool { inputs.any(input => name_in(input) == :pc) }
+
+spec fn repeats_a_name(inputs: [List<u8>]) -> Bool {
+  not inputs.all_distinct(input => name_in(input))
+}
+
+spec fn name_in(input: [u8]) -> Name? {
+  name = input.cut('=').0
+  if name == "pc" { return :pc }
+  if name == "jump" { return :jump }
+  if name == "idle" { return :idle }
+  :cell(try cell_named(name))
+}
+
+spec fn is_given(input: [u8], given: [Bool; name_count]) -> Bool {
+  name_in(input) is some(name) and given[name.number()]
+}
+
+spec fn value_of(machine: Machine, name: Name) -> Int {
+  match name {
+    :cell(cell) => machine.storage.get(cell)
+    :pc => machine.pc
+    :jump => machine.jump
+    :idle => machine.idle
+  }
+}
 
 spec fn inputs_on(line: [u8]) -> List<List<u8>> { line.cut('#').0.word_list() }
 
@@ -47,4 +72,15 @@ spec fn with_cell(machine: Machine, cell: Cell, value: u32) -> Machine {
   var changed = machine
   changed.storage.set(cell, value)
   changed
+}
+
+proof fn effect_is_made(previous: Machine, machine: Machine, input: [u8]) {
+  require (assigned(previous, input) else machine) == machine
+  claim is_in_effect(machine, input)
+}
+
+proof fn effect_is_kept(previous: Machine, machine: Machine, input: [u8]) {
+  require is_in_effect(previous, input)
+  require if name_in(input) is some(name) { value_of(machine, name) == value_of(previous, name) }
+  claim is_in_effect(machine, input)
 }

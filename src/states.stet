@@ -8,11 +8,38 @@ import ./machine { Address, Idle, Jump, Machine, max_steps }
 import ./storage { Cell, Storage, memory_size }
 import ./syntax { cell_named, decimal_in }
 
+// What an input sets, however it's spelled.
+pub type Name = cell(Cell) | pc | jump | idle
+
+pub Name is Shown {
+  fn text(self) -> Text {
+    match self {
+      :cell(cell) => cell.text()
+      :pc => "pc"
+      :jump => "jump"
+      :idle => "idle"
+    }
+  }
+}
+
+const name_count = 3 + register_count + memory_size
+
+// Each name has its own number, so that a table can be used where a Set would be slower.
+fn Name.number(self) -> Int {
+  match self {
+    :pc => 0
+    :jump => 1
+    :idle => 2
+    :cell(:register(number)) => 3 + number
+    :cell(:word(address)) => 3 + register_count + address
+  }
+}
+
 pub type BadState =
   | unknown_name(Text)
   | bad_value(Text)
   | no_pc
-  | second_pc
+  | given_twice(Text, Name)
   | cut_short
   | outside_program
   | idle_but_not_blocked
@@ -24,7 +51,8 @@ pub BadState is Shown {
         "{input}: expected NAME=VALUE, for r0 to r15, m0 to m65535, pc, jump or idle"
       :bad_value(input) => "{input}: the value isn't a number, or doesn't fit"
       :no_pc => "the state has no pc, so it's empty or incomplete"
-      :second_pc => "pc is given twice, so there's more than one state"
+      :given_twice(input, name) =>
+        "{input}: {name} is given twice, so there may be more than one state"
       :cut_short => "the line with pc has no newline, so the state may have been cut short"
       :outside_program => "pc is outside the program"
       :idle_but_not_blocked => "idle has to be 0, since the program isn't blocked in this state"
@@ -62,39 +90,59 @@ fn uses_register(instruction: Instruction, number: Int) -> Bool {
   (form.uses_a and instruction.a == number) or (form.uses_b and instruction.b == number)
 }
 
-// Reads what `render` wrote. It insists on exactly one pc. Otherwise the empty output of a run that
-// failed would pass for a state of all zeros, and two states would be blended into a third.
+// Reads what `render` wrote. It insists on a pc, or the empty output of a run that failed would
+// pass for a state of all zeros. No name may be repeated, or two states would be blended into a
+// third.
 pub fn load(edit machine: Machine, text: Str) fails BadState {
   claim if after_loading(old machine, text) is some(expected) { succeeds and machine == expected }
   claim if succeeds {
     every input in inputs_of(text) { is_in_effect(machine, input) }
   }
 
-  var has_pc = false
-  for index, line in text.lines() {
+  inputs = split_inputs(text)
+  spec all = inputs_of(text)
+  var given = [false; name_count]
+  for index, input in inputs {
     invariant if after_loading(old machine, text) is some(expected) {
-      assigned_all(machine, inputs_in(text.line_list()[index..])) == expected
-        and inputs_in(text.line_list()[index..]).count(is_pc) == if has_pc { 0 } else { 1 }
+      assigned_all(machine, all[index..]) == expected
+        and every later in all[index..] { not is_given(later, given) }
     }
 
-    for input in syntax.without_comment(line).words() {
-      invariant if after_loading(old machine, text) is some(expected) {
-        assigned_all(machine, _rest.remaining() + inputs_in(text.line_list()[index + 1..]))
-            == expected
-          and (_rest.remaining() + inputs_in(text.line_list()[index + 1..])).count(is_pc)
-            == if has_pc { 0 } else { 1 }
-      }
+    invariant every earlier in all[..index] {
+      is_in_effect(machine, earlier) and (name_in(earlier) is none or is_given(earlier, given))
+    }
 
-      assign(edit machine, input)
-      if input.starts_with("pc=") {
-        if has_pc { fail :second_pc }
-        has_pc = true
-      }
+    spec previous = machine
+    name = assign(edit machine, input)
+    if given[name.number()] { fail :given_twice(input, name) }
+    given[name.number()] = true
+    prove every earlier in all[..index] { is_in_effect(machine, earlier) } by {
+      effect_is_kept(previous, machine, earlier)
+    }
+
+    proof effect_is_made(previous, machine, input.bytes)
+  }
+
+  if not given[Name.pc.number()] { fail :no_pc }
+  if is_cut_short(text) { fail :cut_short }
+}
+
+fn split_inputs(text: Str) -> List<Str> {
+  claim result.map(input => input.bytes) == inputs_of(text)
+
+  spec lines = text.lines().map(line => line.bytes)
+  var inputs = List<Str>()
+  for index, line in text.lines() {
+    invariant inputs.map(it => it.bytes) == inputs_in(lines[..index])
+
+    for input in syntax.without_comment(line).words() {
+      invariant inputs.map(it => it.bytes) + _rest.remaining() == inputs_in(lines[..index + 1])
+
+      inputs.push(input)
     }
   }
 
-  if not has_pc { fail :no_pc }
-  if is_cut_short(text) { fail :cut_short }
+  inputs
 }
 
 // A printed state ends with a line such as "pc=12 jump=3 idle=0". A part of that can look like a
@@ -106,21 +154,35 @@ fn is_cut_short(text: Str) -> Bool {
   (after else before).starts_with("pc=")
 }
 
-pub fn assign(edit machine: Machine, input: Str) fails BadState {
+// Returns the name that it set.
+pub fn assign(edit machine: Machine, input: Str) -> ignorable Name fails BadState {
   claim if assigned(old machine, input) is some(expected) { succeeds and machine == expected }
-
-  (name, some(value)) = input.cut('=') else fail :unknown_name(input)
-  if syntax.parse_cell(name) is some(cell) {
-    machine.storage.set(cell, syntax.parse_word(value) else fail :bad_value(input))
-    return
+  claim if succeeds and name_in(input) is some(name) { result == name }
+  claim if succeeds {
+    every other: Name {
+      other == result or value_of(machine, other) == value_of(old machine, other)
+    }
   }
 
-  if name is not "pc" | "jump" | "idle" { fail :unknown_name(input) }
+  (spelling, some(value)) = input.cut('=') else fail :unknown_name(input)
+  name = parse_name(spelling) else fail :unknown_name(input)
   number = syntax.parse_number(value) else fail :bad_value(input)
   match name {
-    "pc" => machine.pc = Address.of(number) else fail :bad_value(input)
-    "jump" => machine.jump = Jump.of(number) else fail :bad_value(input)
-    else => machine.idle = Idle.of(number) else fail :bad_value(input)
+    :cell(cell) => machine.storage.set(cell, syntax.to_word(number) else fail :bad_value(input))
+    :pc => machine.pc = Address.of(number) else fail :bad_value(input)
+    :jump => machine.jump = Jump.of(number) else fail :bad_value(input)
+    :idle => machine.idle = Idle.of(number) else fail :bad_value(input)
+  }
+
+  name
+}
+
+fn parse_name(text: Str) -> Name? {
+  match text {
+    "pc" => :pc
+    "jump" => :jump
+    "idle" => :idle
+    else => :cell(try syntax.parse_cell(text))
   }
 }
 

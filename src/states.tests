@@ -99,7 +99,7 @@ test "any state that a run reaches is accepted" (direction: Direction, steps: u8
 test "a bad state is refused" {
   expect loaded("") fails :no_pc
   expect loaded("r1=5 # pc=0") fails :no_pc
-  expect loaded(each("pc=0 pc=0\n", "pc=0\npc=1\n")) fails :second_pc
+  expect loaded(each("pc=0 pc=0\n", "pc=0\npc=1\n")) fails :given_twice(_, :pc)
   expect loaded(each("pc=1", "r1=5\r\npc=1 jump=0 idle=1")) fails :cut_short
   expect loaded(each("5", "r1", "r16=1", "x=1", "=1")) fails :unknown_name(_)
   expect loaded(each("r1=", "r1=x", "r1=4294967296", "jump=2147483649", "pc=1.5")) fails :bad_value(

@@ -32,9 +32,10 @@ pub fn parse_number(text: Str) -> Int? {
   if is_negative { -size } else { size }
 }
 
+pub fn parse_word(text: Str) -> u32? { to_word(try parse_number(text)) }
+
 // A negative number stands for its two's complement.
-pub fn parse_word(text: Str) -> u32? {
-  number = try parse_number(text)
+pub fn to_word(number: Int) -> u32? {
   if number < 0 { u32.wrap(try i32.of(number)) } else { u32.of(number) }
 }
 
