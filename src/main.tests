@@ -825,6 +825,14 @@ test "a state that's cut short in its last line is refused" with scenarios {
   })
 }
 
+test "a hand-written state needs a newline after its last input" with scenarios {
+  with_examples(() => {
+    state = each("pc=0\nr1=1", "r1=5 pc=1", "\u{feff}pc=1", "pc=1 # note", "pc=0\r\nr1=12\r")
+    expect run_command("{each(Direction.all).name} fibonacci --state -", input: state)
+      == refused("-: the last line's newline is missing, so the state may have been cut short")
+  })
+}
+
 test "a file that two runs added their states to is refused" with scenarios {
   with_examples(() => {
     first = run_command("forward totals r1=2 m0=1 m1=-1 -n 0").stdout
