@@ -47,7 +47,14 @@ spec fn inputs_on(line: [u8]) -> List<List<u8>> { line.cut('#').0.word_list() }
 
 spec fn inputs_in(lines: [List<u8>]) -> List<List<u8>> { lines.flat_map(line => inputs_on(line)) }
 
-spec fn inputs_of(text: Str) -> List<List<u8>> { inputs_in(text.lines().map(line => line.bytes)) }
+spec fn lines_of(text: Str) -> List<List<u8>> { text.lines().map(line => line.bytes) }
+
+spec fn inputs_of(text: Str) -> List<List<u8>> { inputs_in(lines_of(text)) }
+
+// Whether the last of the text's lines has an input, and no newline to show that it's all there.
+spec fn ends_in_open_input(text: [u8], lines: [List<u8>]) -> Bool {
+  lines.last() is some(line) and inputs_on(line).size > 0 and not text.ends_with("\n")
+}
 
 // Whether the machine has the value that this input gives, so that giving it again changes nothing.
 spec fn is_in_effect(machine: Machine, input: [u8]) -> Bool {

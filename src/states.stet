@@ -95,6 +95,7 @@ fn uses_register(instruction: Instruction, number: Int) -> Bool {
 // third.
 pub fn load(edit machine: Machine, text: Str) fails BadState {
   claim if after_loading(old machine, text) is some(expected) { succeeds and machine == expected }
+  claim (fails :cut_short) == ends_in_open_input(text, lines_of(text))
   claim if succeeds {
     every input in inputs_of(text) { is_in_effect(machine, input) }
   }

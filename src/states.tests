@@ -45,6 +45,30 @@ test "a report that's cut short is refused, unless it still has all of its state
   }
 }
 
+test "a state that's cut anywhere in a line with an input is refused" (_seed: u64) {
+  var text = if Sim.below(2) == 0 { "\u{feff}" } else { "" }, open_sizes = List<Int>()
+  var lines = ["pc=10", "r1=12 m16=0x34", "jump=0", "", "# r2=5"]
+  lines.rotate_left(Sim.below(lines.size))
+  for line in lines {
+    text.add(sim.one_of(["", " ", "\t"]))
+    start = text.size
+    text.add(line + sim.one_of(["\n", "\r\n", " \n", " # note\n"]))
+    if line != "" and not line.starts_with("#") {
+      for size in start + 1..text.size { open_sizes.push(size) }
+    }
+  }
+
+  for size in 0..=text.size {
+    piece = text.first_bytes(size)
+    if open_sizes.has(size) {
+      expect loaded(piece) fails :cut_short
+    } else {
+      expect reread(piece) == reread(piece + "\n")
+      expect (reread(piece) is not none) == piece.contains("pc=")
+    }
+  }
+}
+
 test "several states in one text are never blended into one that wasn't printed" (
   states: List<Sample>,
   has_comments: Bool,
