@@ -22,7 +22,7 @@ None.
 - A state shows the cells that aren't 0, and the registers that the program uses.
 - A `--state` has to have a `pc`, so that the empty output of a refused run isn't taken for a state.
 - A `--state` that gives a name twice is refused even if the command line overrides that name. The message has the second input as it's written, and the name as a run would print it.
-- If a `--state`'s last line begins with `pc=`, it has to end with a newline. Otherwise a state that was cut short, as from `pc=12` to `pc=1`, would pass for a whole one.
+- A state's missing newline is reported ahead of a bad input, a repeated name or a missing `pc`, since a cut can cause any of those. Half an input, such as `r1`, counts as an input there.
 - A state is refused if `pc` is outside the program (unless it's in a jump with one end inside), or if `idle` isn't 0 where the machine could have moved.
 - Scratch may start out nonzero, so that a run that wasn't clean can be undone.
 - A paused run doesn't list its scratch, and says "not finished". If the program has a branch without a partner, it says "not clean" and exits with 1.

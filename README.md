@@ -81,7 +81,7 @@ So line 7 dirtied it. If the cell still isn't 0, give that output to the same co
 
 PROGRAM is a program's bytes, or a source if its name ends in `.asm`. `forward` begins at the start of the program and `backward` at its end, with everything at 0. `--state` and the inputs change that. An input is `r1=5`, `m100=0xff`, `r2=-1`, or one of `pc`, `jump` and `idle`. Inputs on the command line override the state, and there the last of two with one name wins.
 
-To write a state by hand, put inputs in a file, give `pc`, and end with a newline. A state that gives any name twice is refused, even with the same value. Two spellings of one cell, such as `m16` and `m0x10`, are one name, and comments don't count.
+To write a state by hand, put inputs in a file, give `pc`, and end with a newline. If the last line has an input and no newline, the state is refused, since it may have been cut short. A last line that's blank, or only a comment, needs none. A state that gives any name twice is refused, even with the same value. Two spellings of one cell, such as `m16` and `m0x10`, are one name, and comments don't count.
 
 A run goes as far as it can, or takes exactly `--steps` steps, up to 2^63 - 1. You can paste that count from a report, as in `--steps 1,504`. A run is **clean** if it reached the end (or, going backward, the start), all declared scratch is 0, and no branch pair is mismatched. The exit code is 0 if it's clean or merely paused, 1 if it's not clean, 2 if the program or an input was refused, and 3 if output was lost.
 

@@ -215,7 +215,7 @@ test "--steps takes a count as a report prints it" with scenarios {
 
 test "inputs override a state file" with scenarios {
   with_tool(() => {
-    write_file("state", "r3=1 r4=2 pc=3")
+    write_file("state", "r3=1 r4=2 pc=3\n")
     expect state_in(run_command("forward p -s state r3=9"))
       == "r1=0\nr2=0\nr3=9\nr4=2\npc=3 jump=0 idle=0\n"
   })
@@ -233,7 +233,7 @@ test "what's refused prints no state" with scenarios {
       == refused("-: the state has no pc, so it's empty or incomplete")
     expect run_command("forward p r1=x")
       == refused("r1=x: the value isn't a number, or doesn't fit")
-    expect run_command("forward p -s -", input: "pc=0 q=1")
+    expect run_command("forward p -s -", input: "pc=0 q=1\n")
       == refused("-: q=1: expected NAME=VALUE, for r0 to r15, m0 to m65535, pc, jump or idle")
     expect run_command("forward p idle=1")
       == refused("idle has to be 0, since the program isn't blocked in this state")
@@ -821,7 +821,7 @@ test "a state that's cut short in its last line is refused" with scenarios {
     state = run_command("forward speck r1=1 r2=2 -n 12").stdout
     expect state.contains("\npc=12 ")
     expect run_command("forward speck -s -", input: state.cut_text("\npc=").0 + "\npc=1")
-      == refused("-: the line with pc has no newline, so the state may have been cut short")
+      == refused("-: the last line's newline is missing, so the state may have been cut short")
   })
 }
 

@@ -5,16 +5,10 @@ part of states
 // The machine after loading this text into it.
 pub spec fn after_loading(machine: Machine, text: [u8]) -> Machine? {
   inputs = inputs_in(text.line_list())
-  if text.starts_with("\u{feff}") or ends_in_open_pc_line(text) { return none }
+  if text.starts_with("\u{feff}") or ends_in_open_input(text, text.line_list()) { return none }
   if not gives_pc(inputs) or repeats_a_name(inputs) { return none }
   assigned_all(machine, inputs)
 }
-
-spec fn ends_in_open_pc_line(text: [u8]) -> Bool {
-  not text.ends_with("\n") and is_pc(text.cut_last('\n').1 else text)
-}
-
-spec fn is_pc(input: [u8]) -> Bool { input.starts_with("pc=") }
 
 spec fn gives_pc(inputs: [List<u8>]) -> Bool { inputs.any(input => name_in(input) == :pc) }
 

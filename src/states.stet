@@ -53,7 +53,7 @@ pub BadState is Shown {
       :no_pc => "the state has no pc, so it's empty or incomplete"
       :given_twice(input, name) =>
         "{input}: {name} is given twice, so there may be more than one state"
-      :cut_short => "the line with pc has no newline, so the state may have been cut short"
+      :cut_short => "the last line's newline is missing, so the state may have been cut short"
       :outside_program => "pc is outside the program"
       :idle_but_not_blocked => "idle has to be 0, since the program isn't blocked in this state"
     }
@@ -100,6 +100,9 @@ pub fn load(edit machine: Machine, text: Str) fails BadState {
     every input in inputs_of(text) { is_in_effect(machine, input) }
   }
 
+  // This comes first, since a cut can also leave half an input, the wrong name or no pc.
+  if is_cut_short(text) { fail :cut_short }
+
   inputs = split_inputs(text)
   spec all = inputs_of(text)
   var given = [false; name_count]
@@ -125,13 +128,12 @@ pub fn load(edit machine: Machine, text: Str) fails BadState {
   }
 
   if not given[Name.pc.number()] { fail :no_pc }
-  if is_cut_short(text) { fail :cut_short }
 }
 
 fn split_inputs(text: Str) -> List<Str> {
   claim result.map(input => input.bytes) == inputs_of(text)
 
-  spec lines = text.lines().map(line => line.bytes)
+  spec lines = lines_of(text)
   var inputs = List<Str>()
   for index, line in text.lines() {
     invariant inputs.map(it => it.bytes) == inputs_in(lines[..index])
@@ -146,13 +148,16 @@ fn split_inputs(text: Str) -> List<Str> {
   inputs
 }
 
-// A printed state ends with a line such as "pc=12 jump=3 idle=0". A part of that can look like a
-// whole state, so only the newline shows that it's all there.
+// A part of an input can look like a whole one, as r1=1 is of r1=12, so only the newline shows that
+// a line is all there.
 fn is_cut_short(text: Str) -> Bool {
-  claim result == ends_in_open_pc_line(text)
+  not text.ends_with("\n") and text.lines().last() is some(line) and has_input(line)
+}
 
-  (before, after) = text.cut_last('\n')
-  (after else before).starts_with("pc=")
+fn has_input(line: Str) -> Bool {
+  claim result == (inputs_on(line).size > 0)
+
+  syntax.without_comment(line).words().first() is not none
 }
 
 // Returns the name that it set.

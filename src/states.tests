@@ -12,7 +12,7 @@ fn loaded(text: Str) -> Machine {
 }
 
 test "a state shows what isn't 0, and the registers that the program uses" {
-  expect render(loaded("m0x10=-1 r9=4 r3=0  # r4=4\r\n\nr1=7 pc=1 idle=2"), code)
+  expect render(loaded("m0x10=-1 r9=4 r3=0  # r4=4\r\n\nr1=7 pc=1 idle=2\n"), code)
     == "r1=7\nr2=0\nr9=4\nm16=4294967295\npc=1 jump=0 idle=2\n"
 }
 
@@ -122,14 +122,13 @@ test "any state that a run reaches is accepted" (direction: Direction, steps: u8
 
 test "a bad state is refused" {
   expect loaded("") fails :no_pc
-  expect loaded("r1=5 # pc=0") fails :no_pc
+  expect loaded("r1=5 # pc=0\n") fails :no_pc
   expect loaded(each("pc=0 pc=0\n", "pc=0\npc=1\n")) fails :given_twice(_, :pc)
   expect loaded(each("pc=1", "r1=5\r\npc=1 jump=0 idle=1")) fails :cut_short
-  expect loaded(each("5", "r1", "r16=1", "x=1", "=1")) fails :unknown_name(_)
-  expect loaded(each("r1=", "r1=x", "r1=4294967296", "jump=2147483649", "pc=1.5")) fails :bad_value(
-    _
-  )
-  expect loaded(each("pc=0x200000000000001", "idle=-9223372036854775808")) fails :bad_value(_)
+  expect loaded(each("5", "r1", "r16=1", "x=1", "=1") + "\n") fails :unknown_name(_)
+  expect loaded(each("r1=", "r1=x", "pc=1.5") + "\n") fails :bad_value(_)
+  expect loaded(each("r1=4294967296", "jump=2147483649") + "\n") fails :bad_value(_)
+  expect loaded(each("pc=0x200000000000001\n", "idle=-9223372036854775808\n")) fails :bad_value(_)
   expect loaded(each("pc=2\n", "pc=-1\n", "pc=5 jump=2\n")) fails :outside_program
   expect loaded(each("pc=0 idle=1\n", "pc=1 idle=-1\n")) fails :idle_but_not_blocked
 }
