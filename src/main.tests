@@ -573,6 +573,24 @@ test "a state is read the same after a trace as after any other comment" with sc
   })
 }
 
+test "comment lines and blank lines change no answer, wherever they stand" (note: Text, steps: u8)
+    with scenarios {
+  with_sources(() => {
+    output = run_command("forward fib.asm r1=9 m7=8 --trace -n {steps}").stdout
+    comment = "#" + note.replace("\n", "")
+    fillers: List<Text> = ["", "\r", " \t", comment, " \t{comment}", "# pc=1 r1=5 é\r"]
+    var state = if Sim.below(2) == 0 { "\u{feff}" } else { "" }
+    for line in output.lines() {
+      for _ in 0..Sim.below(3) { state.add("{sim.one_of(fillers)}\n") }
+      state.add("{line}\n")
+    }
+
+    expected = run_command("backward fib.asm -s -", input: output)
+    expect expected.stdout.ends_with("# clean\n")
+    expect run_command("backward fib.asm -s -", input: state + sim.one_of(fillers)) == expected
+  })
+}
+
 test "a multiplication is undone, and its trace shows the constant as it's written" with scenarios {
   with_tool(() => {
     write_file(

@@ -36,3 +36,13 @@ for heading in '# my run\n' '\n' '\357\273\277' 'r9=0\n' ''; do
   { printf "$heading"; cat traced; } > state
   expect_plain "a trace after '$heading'"
 done
+
+# Each kind of line that has no input, before, among and after the lines that do.
+long=$(printf '#%100000s' x)
+for line in '' ' \t\f' '\r' '#' '# r1=5\r' ' \t# indented' '# caf\303\251 \360\237\230\200' "$long"; do
+  yes "$(printf "$line")" | head -c 21000000 | sed '$d' > filler
+  for above in 0 1 3; do
+    { head -n "$above" plain; cat filler; tail -n "+$((above + 1))" plain; } > state
+    expect_plain "lines of '$(printf '%.40s' "$line")' after line $above"
+  done
+done
