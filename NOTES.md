@@ -17,12 +17,14 @@ None.
 11. A step forward over `muli` leaves the low 32 bits of the exact product in its register, and changes no other cell.
 12. A program without `muli` assembles to the same bytes, gives the same output and runs as fast as it did before `muli` was added.
 13. Every input in an accepted state takes effect, whichever line it's on, unless the command line overrides it.
+14. The whole output of a run is accepted as a state, and read back exactly. Adding comment lines or blank lines to it changes no answer, and more of them take no more memory, wherever they stand, from a file or a pipe.
 
 ## Other rules
 - A state shows the cells that aren't 0, and the registers that the program uses.
 - A `--state` has to have a `pc`, so that the empty output of a refused run isn't taken for a state.
 - A `--state` that gives a name twice is refused even if the command line overrides that name. The message has the second input as it's written, and the name as a run would print it.
 - A state's missing newline is reported ahead of a bad input, a repeated name or a missing `pc`, since a cut can cause any of those. Half an input, such as `r1`, counts as an input there.
+- A state has to be UTF-8, even in its comments, and a byte-order mark is only skipped at its very start.
 - A state is refused if `pc` is outside the program (unless it's in a jump with one end inside), or if `idle` isn't 0 where the machine could have moved.
 - Scratch may start out nonzero, so that a run that wasn't clean can be undone.
 - A paused run doesn't list its scratch, and says "not finished". If the program has a branch without a partner, it says "not clean" and exits with 1.

@@ -94,7 +94,7 @@ It takes 2 to 3 seconds for a billion steps, in under 1 MB for a small program.
 
 You can repeat and combine them. The first stop ends the run, even if `--steps` asked for more, and the report lists each stop that the last step met: the break, and then the cells. A run never stops before its first step, or at an idle one, so repeating a command on its output goes on to the next stop.
 
-Apart from those lines, the output and exit code are those of a plain run of as many steps, and all of the output works as a `--state`. A longer trace takes no more memory, to print or to read back. Looking for stops takes about 10 seconds for a billion steps, and a trace prints several million lines a second.
+Apart from those lines, the output and exit code are those of a plain run of as many steps, and all of the output works as a `--state`. A longer trace takes no more memory, to print or to read back. Nor do more comment lines or blank lines in a state, wherever they stand. Looking for stops takes about 10 seconds for a billion steps, and a trace prints several million lines a second.
 
 ## The processor
 There are 16 registers, `r0` to `r15`, and 65,536 words of memory, `m0` to `m65535`. All hold 32 bits. Arithmetic wraps, comparisons are unsigned, and an address is the low 16 bits of a register.
@@ -159,7 +159,7 @@ In assembly language, `#` begins a comment and `name:` is a label. `scratch r3, 
 - No program or input can crash the tool, short of running out of memory.
 
 ### Where the proofs stop
-They begin at the parsed options, the program and the text of the state. So the rules above rely on two jobs that are only tested: assembling a source into the instructions and scratch that you wrote, and getting all of a state's text from its file or pipe, with or without a trace ahead of it.
+They begin at the parsed options, the program and the text of the state. So the rules above rely on two jobs that are only tested: assembling a source into the instructions and scratch that you wrote, and getting a state's text from its file or pipe, with only comment lines and blank lines dropped.
 
 They end at the bytes that are handed to standard output and the code that `main` returns. If a pipe's reader goes away, as with `| head`, the runtime ends the tool with 141 instead. The proofs trust Stet's compiler and libraries.
 
@@ -168,11 +168,11 @@ The claims state this page again in Stet, and it's for a reader to see that they
 ## What's only tested
 - The assembler, with the line numbers and labels that it finds, and the bytes that it writes. Each opcode is compared with bytes that were written out by hand.
 - Reading the command line, including which instruction or cells a PLACE or a CELL names.
-- Reading the file or pipe that `--state` names, and skipping a trace in it.
+- Reading the file or pipe that `--state` names, and that its comment lines and blank lines change no answer and don't add up in memory.
 - The text of a trace, that a stretch of idle steps is never split, and that stops are listed in order and once each.
 - Inputs that are in hex, that have a `+`, or that give a cell a negative value.
 - Refusing a state or an input that can't be read, a printed state that's cut short, and a file with several states in it.
 - How an instruction is spelled in a report, and the words of a refusal.
 - That a refusal exits with 2 rather than 3, and that lost output exits with 3.
 
-The tests also compare runs, traces, stops, reports and exit codes with a plain model, and the cipher with its published test vector. The speed, and the memory of the command as a whole, were only measured by hand.
+The tests also compare runs, traces, stops, reports and exit codes with a plain model, and the cipher with its published test vector. The speed, and the rest of the command's memory, were only measured by hand.

@@ -8,6 +8,7 @@ import ./assembler
 import ./machine { Direction, Steps }
 import ./programs { Program }
 import ./runs { Request, StateFile }
+import ./sieves { NotText, Sieve }
 import ./syntax
 
 // Emulates a processor that can run backward.
@@ -100,30 +101,21 @@ fn read_bytes(file: cli.File) -> Program {
 }
 
 fn read_state(file: cli.FileOrDash) -> StateFile {
-  claim if succeeds {
-    any io.Reader.read_all(_, _) returned bytes { result.bytes == bytes }
-  }
+  claim after io.Reader.next(_) returned some(bytes) { Sieve.add(chunk: bytes) called }
+  claim if succeeds { last Sieve.finish returned text and result.text == text }
 
-  bytes = {
-    var reader = io.reader_or_stdin(file.path())
-    skip_trace(edit reader)
-    reader.read_all()
+  text = {
+    var sieve = Sieve.new()
+    for chunk in io.reader_or_stdin(file.path()) { sieve.add(chunk) }
+    sieve.finish()
   } catch e {
-    fail refusal("{e.unquoted()}")
+    fail match e {
+      NotText(_) => refusal("{file.text()}: the state isn't text")
+      io.Error(error) => refusal("{error.unquoted()}")
+    }
   }
 
-  StateFile { name: file.text(), bytes }
-}
-
-// A trace can be any length, so it's passed over instead of being held in memory. Its lines are
-// comments, and one that's too long or isn't ASCII is just left to be read with the state.
-fn skip_trace(edit reader: io.Reader) {
-  loop {
-    _ = reader.fill(1024)
-    (line, some(_)) = reader.buffered().cut('\n') else return
-    if not line.starts_with("# step") or not line.is_ascii() { return }
-    reader.skip(line.size + 1)
-  }
+  StateFile { name: file.text(), text }
 }
 
 fn print(output: [u8]) {

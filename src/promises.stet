@@ -6,11 +6,7 @@ part of runs
 spec fn requested_machine(program: Program, request: Request) -> Machine? {
   pc = if request.direction == :forward { 0 } else { program.code.size }
   blank = Machine { storage: Storage.new(), pc }
-  loaded = if request.state is some(file) {
-    after_loading(blank, try file.bytes.utf8())
-  } else {
-    some(blank)
-  }
+  loaded = if request.state is some(file) { after_loading(blank, file.text) } else { some(blank) }
 
   assigned_all(try loaded, as_bytes(request.inputs))
 }
@@ -98,7 +94,7 @@ pub fn second_command_undoes(program: Program, request: Request) -> Bool fails R
   proof way_back_is_open(start, there.machine, program.code, request.direction, there.steps)
   undo = Request {
     direction: request.direction.opposite,
-    state: StateFile { name: "-", bytes: copy there.report.bytes },
+    state: StateFile { name: "-", text: copy there.report },
     steps: there.steps,
   }
 
@@ -137,7 +133,7 @@ proof fn printed_state_is_requested(
   report: Str,
   machine: Machine,
 ) {
-  require request.state is some(file) and file.bytes == report.bytes
+  require request.state is some(file) and file.text == report
   require request.inputs.is_empty(), shows(report, machine)
   claim requested_machine(program, request) == machine
 }

@@ -10,7 +10,7 @@ import ./storage { Cell, Storage }
 import ./verdicts { is_cleared, is_declared, is_unpaired }
 import ./watching { Event, Progress, no_stops_are_met, stopped_truly, went_far_enough }
 
-pub data StateFile { name: Text, bytes: List<u8> }
+pub data StateFile { name: Text, text: Text }
 
 pub data Request {
   direction: Direction,
@@ -27,7 +27,6 @@ fn Request.has_stops(self) -> Bool { not @breaks.is_empty() or not @watches.is_e
 pub data Outcome { machine: Machine, steps: Steps, met: List<Stop>, report: Text, has_faults: Bool }
 
 pub type Refusal =
-  | not_text(file: Text)
   | bad_file(file: Text, BadState)
   | bad_start(BadState)
   | bad_stop(BadStop)
@@ -36,7 +35,6 @@ pub type Refusal =
 pub Refusal is Shown {
   fn text(self) -> Text {
     match self {
-      :not_text(file) => "{file}: the state isn't text"
       :bad_file(file, problem) => "{file}: {problem.text()}"
       :bad_start(problem) => problem.text()
       :bad_stop(problem) => problem.text()
@@ -53,8 +51,7 @@ fn starting_machine(program: Program, request: Request) -> Machine fails Refusal
 
   var machine = Machine.new(program.code, request.direction)
   if request.state is some(file) {
-    text = file.bytes.utf8() else fail :not_text(file.name)
-    states.load(edit machine, text) catch e { fail :bad_file(file.name, e) }
+    states.load(edit machine, file.text) catch e { fail :bad_file(file.name, e) }
   }
 
   for index, input in request.inputs {

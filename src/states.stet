@@ -154,10 +154,10 @@ fn is_cut_short(text: Str) -> Bool {
   not text.ends_with("\n") and text.lines().last() is some(line) and has_input(line)
 }
 
-fn has_input(line: Str) -> Bool {
+pub fn has_input(line: Str) -> Bool {
   claim result == (inputs_on(line).size > 0)
 
-  syntax.without_comment(line).words().first() is not none
+  line.trim_start().get(0) is some(first) and first != '#'
 }
 
 // Returns the name that it set.
