@@ -313,6 +313,18 @@ test "a source is refused as assemble refuses it" with scenarios {
   })
 }
 
+test "a second label is blamed on its own line, unless there's an earlier mistake" with scenarios {
+  with_tool(() => {
+    command = each("forward", "assemble")
+    write_file("labels.asm", "bz r1, end\naddi r2, 1\nfoo: end: bz r1, -2\n")
+    expect run_command("{command} labels.asm")
+      == refused("labels.asm: line 3: a line takes one label, so put each on a line of its own")
+    write_file("labels.asm", "bz r1, end\nadd r2, r2\nfoo: bar: end: bz r1, -2\n")
+    expect run_command("{command} labels.asm")
+      == refused("labels.asm: line 2: add r2, r2 would destroy information")
+  })
+}
+
 test "only a name that ends in .asm is a source" with scenarios {
   with_tool(() => {
     name = each("p.asm.ebb", "pasm", "p.ASM")
