@@ -57,6 +57,46 @@ test "of any mistakes, the first is reported just as if it were the only one" (
   }
 }
 
+const good_statements = ["", "add r1, r2", "scratch r1", "# a: b:"]
+const bad_statements = ["mov r1", "scratch q", "sub r1, r1", "bra nowhere", "bra", "bz r1,", ":"]
+
+test "the first line with a mistake is named, wherever the branches point" (_seed: u64) {
+  // Each line gets its labels first, so that a branch can point to any of them.
+  var starts = List<(Text, Bool)>(), targets: List<Text> = ["start"]
+  for index in 0..Sim.below(8) {
+    count = sim.one_of([0, 0, 0, 1, 1, 1, 2, 3])
+    var start = "", is_bad = count > 1
+    for place in 0..count {
+      fresh = "at_{index}_{place}"
+      spoiled: List<Text> = ["start", "{fresh} ", "{fresh}-x", "{fresh} x", "1{fresh}"]
+      label = if Sim.below(4) == 0 { sim.one_of(spoiled) } else { copy fresh }
+      if label != fresh { is_bad = true }
+      targets.push(label.trim())
+      start.add("{label}:{sim.one_of(["", " ", "\t"])}")
+    }
+
+    starts.push((start, is_bad))
+  }
+
+  var source = "start:\n", are_bad: List<Bool> = [false]
+  for (start, has_bad_label) in starts {
+    statement: Text = match Sim.below(6) {
+      0 => sim.one_of(bad_statements)
+      1 | 2 => sim.one_of(good_statements)
+      else => "bra {sim.one_of(targets)}"
+    }
+
+    source.add("{start}{statement}\n")
+    are_bad.push(has_bad_label or bad_statements.has(statement))
+  }
+
+  if are_bad.find(true) is some(index) {
+    expect listing(source).cut(':').0 == "line {index + 1}"
+  } else {
+    expect assemble(source) succeeds
+  }
+}
+
 test listing {
   "\nsub r1, r1"        => "line 2: sub r1, r1 would destroy information"
   "\nmuli r1, -2"       => "line 2: muli r1, 4294967294 would destroy information, since its constant is even"
