@@ -18,6 +18,7 @@ None.
 12. A program without `muli` assembles to the same bytes, gives the same output and runs as fast as it did before `muli` was added.
 13. Every input in an accepted state takes effect, whichever line it's on, unless the command line overrides it.
 14. The whole output of a run is accepted as a state, and read back exactly. Adding comment lines or blank lines to it changes no answer, and more of them take no more memory, wherever they stand, from a file or a pipe.
+15. A source's refusal names the first line that has a mistake.
 
 ## Other rules
 - A state shows the cells that aren't 0, and the registers that the program uses.
@@ -32,6 +33,7 @@ None.
 - A branch by a distance of 0 is its own partner, and does nothing.
 - Without `--steps`, a run never idles, and pauses after 2^63 - 1 steps unless a stop comes first.
 - Only a program's first refused instruction, or a source's first mistake, is reported.
+- A line with several labels is told that it takes one, whatever else is wrong with it. A branch isn't blamed for pointing to one of those, or to a label that's badly written.
 - A `muli` by an even constant, 0 included, is refused even if no run would reach it, or its register would be too small to lose a bit.
 - Only a lowercase `.asm` marks a source.
 - A stretch of idle steps is one line of a trace even if `idle` passes through 0 in it.

@@ -117,7 +117,7 @@ There are 16 registers, `r0` to `r15`, and 65,536 words of memory, `m0` to `m655
 
 **Idling.** Steps that are taken at an end of the program, or while stuck, only count up or down in `idle`. That's how any number of steps can be undone by the same number.
 
-In assembly language, `#` begins a comment and `name:` is a label. `scratch r3, r4, m100..m115` declares scratch registers, and at most one block of scratch memory. The bytes of a program are described at the top of [src/programs.stet](src/programs.stet).
+In assembly language, `#` begins a comment and `name:` is a label. A line takes one label. `scratch r3, r4, m100..m115` declares scratch registers, and at most one block of scratch memory. The bytes of a program are described at the top of [src/programs.stet](src/programs.stet).
 
 ## Limits
 - **A run can't go past a jump that isn't cancelled.** It's stuck there, with the jump still in the register, so you can look at the state and run back from it.

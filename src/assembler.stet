@@ -15,6 +15,7 @@ pub type Problem =
   | operand_count(Opcode)
   | bad_operand(Text, expected: Text)
   | repeated_label(Text)
+  | second_label
   | second_scratch_block
   | flaw(Flaw)
 
@@ -25,6 +26,7 @@ pub Mistake is Shown {
       :operand_count(opcode) => "expected operands as in {instructions.spell(opcode, 1, 2, 3)}"
       :bad_operand(operand, expected) => "expected {expected}, but found '{operand}'"
       :repeated_label(label) => "the label {label} is defined twice"
+      :second_label => "a line takes one label, so put each on a line of its own"
       :second_scratch_block => "only one block of memory can be scratch"
       :flaw(flaw) => flaw.text()
     }
@@ -71,10 +73,11 @@ fn Outline.read_line(edit self, line_number: Int, line: Str) fails Problem {
 
   var rest = syntax.without_comment(line).trim()
   if rest.cut(':') is (label, some(after)) {
-    if @labels.has(label) { fail :repeated_label(label) }
-
-    // A label that's badly written is still defined, so that a branch to it isn't blamed.
-    @labels[label.trim()] = @statements.size
+    is_repeated = @labels.has(label)
+    labels = rest.cut_last(':').0
+    @define_labels(labels)
+    if has_several(labels) { fail :second_label }
+    if is_repeated { fail :repeated_label(label) }
     if not is_label(label) { fail :bad_operand(label, "a label") }
     rest = after.trim()
   }
@@ -87,6 +90,20 @@ fn Outline.read_line(edit self, line_number: Int, line: Str) fails Problem {
     opcode = Opcode.from_name(name) else fail :unknown_instruction(name)
     @statements.push(Statement { line_number, opcode, operands })
   }
+}
+
+// Even a label that's badly written, or one too many, is defined, so that a branch to it isn't
+// blamed. An empty one isn't, since that would excuse a branch that has no target.
+fn Outline.define_labels(edit self, labels: Str) {
+  for part in labels.split(':') {
+    label = part.trim()
+    if label != "" { @labels[label] = @statements.size }
+  }
+}
+
+// Only single words count, since the mistake in "top: bra end:" is a stray colon.
+fn has_several(labels: Str) -> Bool {
+  labels.has(':') and labels.split(':').filter(part => part.words().count() == 1).size > 1
 }
 
 fn is_label(text: Str) -> Bool {

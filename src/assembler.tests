@@ -33,6 +33,19 @@ test "a branch isn't blamed for a mistake on the line that it points to" {
   expect listing("bra end\nend :") == "line 2: expected a label, but found 'end '"
 }
 
+test "a line takes one label, whatever else is wrong with it" {
+  line = each("a:end:", "end: a: bra top", "top: end:", "end: end:", "1: end : mov r1", "a:: end:")
+  expect listing("top: bra end\n{line}")
+    == "line 2: a line takes one label, so put each on a line of its own"
+}
+
+test "a stray colon isn't a label" {
+  expect listing("top: bra top:")
+    == "line 1: expected a defined label or a 32-bit distance, but found 'top:'"
+  expect listing("top:: bra top") == "line 1: there's no instruction called :"
+  expect listing("bra\n:") == "line 1: expected a defined label or a 32-bit distance, but found ''"
+}
+
 const good_lines = ["", "add r1, r2", "scratch r1", "bra start", "bra end"]
 
 // Each of these is a mistake wherever it is, given a first line of "start: scratch m0".
