@@ -123,6 +123,13 @@ In assembly language, `#` begins a comment and `name:` is a label. A line takes 
 - **A run can't go past a jump that isn't cancelled.** It's stuck there, with the jump still in the register, so you can look at the state and run back from it.
 - **Steps past an end aren't dropped.** They're counted in `idle`, and a run the other way spends them before it undoes anything.
 - **Zeroed scratch isn't enough to be clean.** The run also has to finish, and every branch needs a partner, even one that's never taken.
+- **An `if` whose body changes its own condition can go round again and still be clean,** since the same pair is also a proper loop. With `r1=1`, this runs its body twice and leaves r1 at 4294967295, with no mismatched pair:
+
+      if:    bz r1, endif
+             subi r1, 1
+      endif: bz r1, if
+
+  For the pair to be an `if`, the lower branch has to test whether the body was skipped: its condition must be true whenever the upper branch was taken, and false whenever the body has just run. The same test only does that if the body doesn't change its answer. Here, copy r1 first with `xor r2, r1`, where r2 is 0, and have both branches test r2.
 - **Only one block of memory can be scratch,** besides any of the registers.
 - **A paused run exits with 0,** as a clean one does. A script that may pause a run has to look for the line `# clean`.
 - **A program's bytes don't give their length.** A file that's cut short between two instructions runs as a shorter program, and can be called clean.

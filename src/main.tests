@@ -110,6 +110,22 @@ test "mismatched pairs are named" with scenarios {
   })
 }
 
+test "an if that changes its own condition goes round again, unless it tests a copy"
+    with scenarios {
+  with_tool(() => {
+    write_file("if.asm", "if:    bz r1, endif\n       subi r1, 1\nendif: bz r1, if\n")
+    expect run_command("forward if.asm r1=1") == printed(0, [
+      "r1=4294967295\npc=3 jump=0 idle=0",
+      "# ran 6 steps forward, and reached the end",
+      "# clean",
+    ])
+
+    write_file("if.asm", "xor r2, r1\nif: bz r2, endif\nsubi r1, 1\nendif: bz r2, if\n")
+    (before, after) = each((0, 0), (1, 0), (2, 1))
+    expect results("forward if.asm r1={before}") == "r1={after} r2={before}"
+  })
+}
+
 test "every fault is named, however many there are" with scenarios {
   with_tool(() => {
     source = "scratch r0, r7, r15, m0..m65535\nbnz r1, -1\nbnz r1, +1\nbnz r1, +9\nbra +0"
