@@ -149,6 +149,10 @@ In assembly language, `#` begins a comment and `name:` is a label. A line takes 
 - Unless it meets a stop, it takes exactly `--steps` steps. Without that option, it adds no idle steps, and it only pauses at a stop or after 2^63 - 1 steps.
 - Taking steps allocates no memory in a run that isn't watched, and the shortcuts that it takes for speed end in the same state as single steps would.
 
+**Reading a state**
+- Once a state's text has been accepted, none of its inputs has been lost or overwritten by another, whichever line it's on. That covers inputs in plain decimal, except one that gives a cell a negative value.
+- The text is refused for a missing newline exactly if its last line has an input and no newline.
+
 **Watching**
 - A watched run has the final state, exit code and report of the plain run with as many steps, apart from the lines for its stops.
 - No step before the last met a stop, and the report's stops are just the ones that the last step met. Idle steps meet none.
@@ -178,7 +182,7 @@ The claims state this page again in Stet, and it's for a reader to see that they
 - Reading the file or pipe that `--state` names, and that its comment lines and blank lines change no answer and don't add up in memory.
 - The text of a trace, that a stretch of idle steps is never split, and that stops are listed in order and once each.
 - Inputs that are in hex, that have a `+`, or that give a cell a negative value.
-- Refusing a state or an input that can't be read, a printed state that's cut short, and a file with several states in it.
+- Refusing a state or an input that can't be read, a state with no `pc`, and one that gives a name twice.
 - How an instruction is spelled in a report, and the words of a refusal.
 - That a refusal exits with 2 rather than 3, and that lost output exits with 3.
 
