@@ -82,6 +82,7 @@ fn reciprocal(odd: u32) -> u32 {
 
   var guess = odd
   for round in 0..4 {
+    // The guess is right in its low 2 bits at first, and then in 4, 8, 16 and 32.
     invariant ends_in_one(odd *% guess, 2 << round)
 
     proof products_regroup(odd, guess, 2 -% odd *% guess)

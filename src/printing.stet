@@ -141,10 +141,6 @@ proof fn cell_is_named(machine: Machine, cell: Cell) {
 proof fn position_is_named(machine: Machine) {
   inputs = position_inputs(machine)
   claim name_in(inputs[0]) == :pc and name_in(inputs[1]) == :jump and name_in(inputs[2]) == :idle
-
-  cut_join("pc", '=', signed_decimal(machine.pc))
-  cut_join("jump", '=', signed_decimal(machine.jump))
-  cut_join("idle", '=', signed_decimal(machine.idle))
 }
 
 proof fn names_are_given_once(machine: Machine, cells: [Cell]) {
@@ -157,8 +153,6 @@ proof fn names_are_given_once(machine: Machine, cells: [Cell]) {
   prove every index in 0..cells.size { name_in(inputs[index]) == :cell(cells[index]) } by {
     cell_is_named(machine, cells[index])
   }
-
-  prove name_in(inputs[cells.size]) == :pc
 }
 
 proof fn words_are_inputs(lines: [List<u8>]) {

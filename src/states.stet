@@ -91,8 +91,7 @@ fn uses_register(instruction: Instruction, number: Int) -> Bool {
 }
 
 // Reads what `render` wrote. It insists on a pc, or the empty output of a run that failed would
-// pass for a state of all zeros. No name may be repeated, or two states would be blended into a
-// third.
+// pass for a state of all zeros. No name may be repeated, or two states would be blended.
 pub fn load(edit machine: Machine, text: Str) fails BadState {
   claim if after_loading(old machine, text) is some(expected) { succeeds and machine == expected }
   claim (fails :cut_short) == ends_in_open_input(text, lines_of(text))
