@@ -18,8 +18,12 @@ pub fn Sieve.add(edit self, chunk: [u8]) fails NotText {
   rest = after else return
   lines = @open_line.utf8() else fail NotText {}
   for line in lines.split('\n') {
-    // The first line always stays, or a byte-order mark on a later one could become valid.
-    if @kept.is_empty() or has_input(line) { @kept.add("{line}\n") }
+    if has_input(line) {
+      @kept.add("{line}\n")
+    } else if @kept.is_empty() {
+      // No other line may become the first, where a byte-order mark is allowed.
+      @kept.add("\n")
+    }
   }
 
   @open_line.clear()

@@ -19,7 +19,7 @@ fn sifted(bytes: [u8], chunk_size: Int) -> Text? {
 
 test "between the first line and the last, only those with an input are kept" {
   text = "# top\n\n# é\nr1=5 # five\r\n \t\r\n  # r2=6\npc=0\n#\n# end"
-  expect sifted(text, each(1..=text.size)) == "# top\nr1=5 # five\r\npc=0\n# end"
+  expect sifted(text, each(1..=text.size)) == "\nr1=5 # five\r\npc=0\n# end"
 }
 
 test "a byte-order mark is only allowed at the very start" {
