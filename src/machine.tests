@@ -1,6 +1,6 @@
 import sim
 import ./instructions { Opcode }
-import ./model { Line, Model }
+import ./model { Model, as_lines }
 import ./samples
 
 fn branch(opcode: Opcode, distance: Int) -> Instruction {
@@ -64,32 +64,22 @@ test "an empty program only idles" {
   expect machine.position() == (0, 0, -2)
 }
 
-fn any_machine(code: [Instruction], direction: Direction) -> Machine {
-  var machine = Machine.new(code, direction)
-  for register in samples.busy_registers {
-    machine.storage.registers[register] = samples.any_word()
-  }
-
-  machine
+fn storage_of(model: Model) -> Storage {
+  var storage = Storage.new()
+  for register, value in model.registers { storage.registers[register] = u32(value) }
+  for address, value in model.memory { storage.memory[address] = u32(value) }
+  storage
 }
 
 fn Machine.agrees_with(self, model: Model) -> Bool {
-  var expected = Storage.new()
-  for register, value in model.registers { expected.registers[register] = u32(value) }
-  for address, value in model.memory { expected.memory[address] = u32(value) }
-  @storage == expected and @pc == model.pc and @jump == model.jump
+  @storage == storage_of(model) and @pc == model.pc and @jump == model.jump
 }
 
 test "in either direction, the machine is where a model that keeps its history was" (_seed: u64) {
   code = samples.any_code()
-  var machine = any_machine(code, :forward)
-  lines = code.map(it => Line { opcode: it.opcode, a: it.a, b: it.b, constant: it.constant })
-  var model = Model {}
-  for register, value in machine.storage.registers { model.registers[register] = value }
-  var history: List<Model> = [model]
-  while history.size <= 300 and model.step(lines) { history.push(model) }
+  history = samples.any_model().history(as_lines(code), 300)
 
-  var time = 0
+  var machine = Machine { ..Machine.new(code, :forward), storage: storage_of(history[0]) }, time = 0
   for _ in 0..6 {
     last = history.size - 1
     target = if last < 300 { Sim.below(last + 7) - 3 } else { Sim.below(last) }
@@ -105,7 +95,7 @@ test "a run is undone from any state, even one that no run leads to" (
   steps: u8,
 ) {
   code = samples.any_code()
-  var machine = any_machine(code, direction)
+  var machine = Machine { storage: storage_of(samples.any_model()) }
   machine.pc = Sim.below(code.size + 1)
   machine.jump = sim.one_of([0, 0, 0, 2, -2, 3, -3])
   before = copy machine

@@ -3,7 +3,7 @@ import sim
 import server/scenarios { CommandResult, run_command, start_command, write_file }
 import ./instructions { Instruction }
 import ./machine { max_steps }
-import ./model { Line, Model, unpaired_lines }
+import ./model { Model, as_lines, unpaired_lines }
 import ./samples
 
 // r2 and m5 are scratch.
@@ -173,16 +173,11 @@ test "a report and its exit code agree with the model" (scratch_registers: u16) 
 
     scratch = programs.Scratch { registers: scratch_registers, first_word: 1, word_count: 3 }
     write_file("p", programs.encode(Program { scratch, code }))
-    var model = Model {}, inputs = ""
-    for register in samples.busy_registers {
-      model.registers[register] = samples.any_word()
-      inputs.add(" r{register}={model.registers[register]}")
-    }
-
+    var model = samples.any_model()
     steps = sim.one_of([3, 300, 300])
-    run = run_command("forward p -n {steps}{inputs}")
+    run = run_command("forward p -n {steps} {samples.inputs_for(model)}")
 
-    lines = code.map(it => Line { opcode: it.opcode, a: it.a, b: it.b, constant: it.constant })
+    lines = as_lines(code)
     for _ in 0..steps { _ = model.step(lines) }
     var ahead = copy model
     is_paused = ahead.step(lines)
@@ -770,20 +765,14 @@ test "a watched run is the plain one, with the trace and stops of a model" (
   with_tool(() => {
     code = samples.any_code()
     write_file("p", programs.encode(Program { scratch: programs.Scratch { registers: 2 }, code }))
-    lines = code.map(it => Line { opcode: it.opcode, a: it.a, b: it.b, constant: it.constant })
-    var model = Model {}, inputs = ""
-    for register in samples.busy_registers {
-      model.registers[register] = samples.any_word()
-      inputs.add(" r{register}={model.registers[register]}")
-    }
+    model = samples.any_model()
 
     // A loop that's been spoiled may go on for longer than this history.
-    var history: List<Model> = [model]
-    while history.size <= 1000 and model.step(lines) { history.push(model) }
+    history = model.history(as_lines(code), 1000)
     (last, has_ended) = (history.size - 1, history.size <= 1000)
     start = Sim.below(if has_ended { last + 7 } else { 100 }) - 3
     setup = if start < 0 { "backward" } else { "forward" }
-    state = run_command("{setup} p pc=0 -n {start.abs()}{inputs}")
+    state = run_command("{setup} p pc=0 -n {start.abs()} {samples.inputs_for(model)}")
 
     var options = if is_traced { " --trace" } else { "" }
     places = List.filled_by(Sim.below(3), _ => Int(Sim.below(code.size)))

@@ -1,6 +1,6 @@
 // A slow and obvious processor to compare the real one with. It shares no logic with that one, only
 // runs forward, and will run any instruction, even one that destroys information.
-import ./instructions { Opcode }
+import ./instructions { Instruction, Opcode }
 
 const word = 1 << 32
 
@@ -12,6 +12,10 @@ pub data Model {
 }
 
 pub data Line { opcode: Opcode, a: Int, b: Int, constant: Int }
+
+pub fn as_lines(code: [Instruction]) -> List<Line> {
+  code.map(it => Line { opcode: it.opcode, a: it.a, b: it.b, constant: it.constant })
+}
 
 fn rotated_left(value: Int, count: Int) -> Int {
   var bits = value
@@ -63,6 +67,13 @@ pub fn Model.step(edit self, lines: [Line]) -> Bool {
   @jump += distance
   @pc += if @jump == 0 { 1 } else { @jump }
   true
+}
+
+// This state and the one after each step, until the model is blocked or has taken `limit` steps.
+pub fn Model.history(self, lines: [Line], limit: Int) -> List<Model> {
+  var model = copy self, history: List<Model> = [self]
+  while history.size <= limit and model.step(lines) { history.push(model) }
+  history
 }
 
 // Those of these registers and addresses that aren't 0, each as NAME=VALUE.

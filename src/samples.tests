@@ -1,14 +1,27 @@
-// Generates programs for tests. Random branches would hardly ever match, so these come in pairs,
-// and a few of those are then spoiled.
+// Generates programs for tests, and states to start them in. Random branches would hardly ever
+// match, so these come in pairs, and a few of those are then spoiled.
 import sim
 import ./instructions { Instruction, Opcode, Register, destroys_information }
+import ./model { Model }
 
 // These values often come out equal, and reach the edges of a word, a rotation and the memory.
 pub fn any_word() -> u32 {
   sim.one_of([u32(0), 0, 1, 1, 2, 3, 33, 0xffff, 0x1_0001, 0x8000_0000, 0xffff_ffff])
 }
 
-pub const busy_registers: [Register; 4] = [0, 1, 2, 15]
+const busy_registers: [Register; 4] = [0, 1, 2, 15]
+
+// A model at the start of a program, with any values in the registers that these programs work on.
+pub fn any_model() -> Model {
+  var model = Model {}
+  for register in busy_registers { model.registers[register] = any_word() }
+  model
+}
+
+// The inputs that give the command the registers that `any_model` drew.
+pub fn inputs_for(model: Model) -> Text {
+  busy_registers.map(register => "r{register}={model.registers[register]}").join(" ")
+}
 
 fn any_instruction(is_branch: Bool, constant: u32) -> Instruction {
   loop {
