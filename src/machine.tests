@@ -1,32 +1,27 @@
 import sim
-import ./instructions { Opcode }
 import ./model { Model, as_lines }
-import ./samples
-
-fn branch(opcode: Opcode, distance: Int) -> Instruction {
-  Instruction { opcode, a: 1, constant: u32.wrap(distance) }
-}
+import ./samples { branch }
 
 const add_five = Instruction { opcode: :addi, a: 2, constant: 5 }
 const count = Instruction { opcode: :addi, a: 1, constant: 1 }
 
 // Adds 5 to r2 unless r1 is 0.
-fn conditional() -> List<Instruction> { [branch(:bz, 2), add_five, branch(:bz, -2)] }
+fn add_if_r1() -> List<Instruction> { [branch(:bz, 2), add_five, branch(:bz, -2)] }
 
 fn Machine.position(self) -> (Int, Int, Int) { (@pc, @jump, @idle) }
 
 test "a branch sets the jump register, and its partner cancels it" {
-  var machine = Machine.new(conditional(), :forward)
-  machine.run(conditional(), :forward, 1)
+  var machine = Machine.new(add_if_r1(), :forward)
+  machine.run(add_if_r1(), :forward, 1)
   expect machine.position() == (2, 2, 0)
-  machine.run(conditional(), :forward, 1)
+  machine.run(add_if_r1(), :forward, 1)
   expect machine.position() == (3, 0, 0) and machine.storage.registers[2] == 0
 }
 
 test "a run from the end computes the inverse" {
-  var machine = Machine.new(conditional(), :backward)
+  var machine = Machine.new(add_if_r1(), :backward)
   (machine.storage.registers[1], machine.storage.registers[2]) = (1, 12)
-  expect machine.advance(conditional(), :backward, max_steps) == 3
+  expect machine.advance(add_if_r1(), :backward, max_steps) == 3
   expect machine.position() == (0, 0, 0) and machine.storage.registers[2] == 7
 }
 
@@ -49,12 +44,12 @@ test "going backward, so does a jump that can't have been made" {
 
 test "the most steps that there can be are undone" {
   direction = each(Direction.all)
-  var machine = Machine.new(conditional(), direction)
-  machine.run(conditional(), direction, max_steps)
+  var machine = Machine.new(add_if_r1(), direction)
+  machine.run(add_if_r1(), direction, max_steps)
   expect machine.idle == direction.sign * (max_steps - 2)
-  expect machine.run(conditional(), direction, 3) fails IdleOverflow {}
-  machine.run(conditional(), direction.opposite, max_steps)
-  expect machine == Machine.new(conditional(), direction)
+  expect machine.run(add_if_r1(), direction, 3) fails IdleOverflow {}
+  machine.run(add_if_r1(), direction.opposite, max_steps)
+  expect machine == Machine.new(add_if_r1(), direction)
 }
 
 test "an empty program only idles" {

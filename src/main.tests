@@ -11,7 +11,7 @@ import ./samples
 const header: [u8] = ['E', 'B', 'B', '1', 4, 0, 5, 0, 1, 0, 0, 0]
 
 // bz r1, +2; add r2, r3; bz r2, -2
-const conditional: [u8] = [
+const pair_bytes: [u8] = [
   0x21, 1, 0, 0, 2, 0, 0, 0,
   0x01, 2, 3, 0, 0, 0, 0, 0,
   0x21, 2, 0, 0, 0xfe, 0xff, 0xff, 0xff,
@@ -19,7 +19,7 @@ const conditional: [u8] = [
 
 fn with_tool(scene: fn()) {
   scenarios.run(main, autostart: false, () => {
-    write_file("p", concat([header, conditional]))
+    write_file("p", concat([header, pair_bytes]))
     scene()
   })
 }
@@ -101,7 +101,7 @@ test "mismatched pairs are named" with scenarios {
       "# not clean",
     ])
 
-    write_file("p", concat([header, conditional[..16]]))
+    write_file("p", concat([header, pair_bytes[..16]]))
     expect run_command("forward p r1=1") == printed(1, [
       "r1=1\nr2=0\nr3=0\npc=2 jump=0 idle=0",
       "# ran 2 steps forward, and reached the end",
@@ -150,7 +150,7 @@ test "every fault is named, however many there are" with scenarios {
 
 test "a branch without a partner isn't clean even while the run is paused" with scenarios {
   with_tool(() => {
-    write_file("p", concat([header, conditional[..16]]))
+    write_file("p", concat([header, pair_bytes[..16]]))
     expect run_command("forward p r1=1 r2=1 --steps 1") == printed(1, [
       "r1=1\nr2=1\nr3=0\npc=1 jump=0 idle=0",
       "# ran 1 step forward, and paused",
@@ -235,7 +235,7 @@ test "inputs override a state file" with scenarios {
 
 test "what's refused prints no state" with scenarios {
   with_tool(() => {
-    write_file("bad", concat([header, conditional, [0x02, 1, 1, 0, 0, 0, 0, 0]]))
+    write_file("bad", concat([header, pair_bytes, [0x02, 1, 1, 0, 0, 0, 0, 0]]))
     expect run_command("forward bad")
       == refused("bad: instruction 3: sub r1, r1 would destroy information")
     expect run_command("forward missing") == refused("missing: no such file or folder")
@@ -318,7 +318,7 @@ test "a source runs as its assembled bytes would" (direction: Direction, steps: 
 test "a source is refused as assemble refuses it" with scenarios {
   with_tool(() => {
     write_file("mistake.asm", "\nxor r1, r1")
-    write_file("bytes.asm", concat([header, conditional]))
+    write_file("bytes.asm", concat([header, pair_bytes]))
     name = each("mistake.asm", "bytes.asm", "missing.asm")
     run = run_command("{each(Direction.all).name} {name}")
     expect run.exit_code == 2 and run == run_command("assemble {name}")
@@ -340,7 +340,7 @@ test "a second label is blamed on its own line, unless there's an earlier mistak
 test "only a name that ends in .asm is a source" with scenarios {
   with_tool(() => {
     name = each("p.asm.ebb", "pasm", "p.ASM")
-    write_file(name, concat([header, conditional]))
+    write_file(name, concat([header, pair_bytes]))
     expect run_command("forward {name}") == run_command("forward p")
   })
 }

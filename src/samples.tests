@@ -4,6 +4,11 @@ import sim
 import ./instructions { Instruction, Opcode, Register, destroys_information }
 import ./model { Model }
 
+// A branch that tests r1.
+pub fn branch(opcode: Opcode, distance: Int) -> Instruction {
+  Instruction { opcode, a: 1, constant: u32.wrap(distance) }
+}
+
 // These values often come out equal, and reach the edges of a word, a rotation and the memory.
 pub fn any_word() -> u32 {
   sim.one_of([u32(0), 0, 1, 1, 2, 3, 33, 0xffff, 0x1_0001, 0x8000_0000, 0xffff_ffff])
@@ -51,7 +56,7 @@ fn counted_loop(counter: Register, body: [Instruction]) -> List<Instruction> {
 }
 
 // Puts the body between a branch and its partner, or now and then a branch that isn't.
-fn conditional(body: [Instruction]) -> List<Instruction> {
+fn any_pair_around(body: [Instruction]) -> List<Instruction> {
   first = any_instruction(true, u32(body.size + 1))
   back = u32.wrap(-body.size - 1)
   last = match Sim.below(12) {
@@ -68,7 +73,7 @@ fn any_block(depth: Int) -> List<Instruction> {
   var code = List<Instruction>()
   for _ in 0..1 + Sim.below(4) {
     match if depth == 0 { 0 } else { Sim.below(4) } {
-      2 => code.append(conditional(any_block(depth - 1)))
+      2 => code.append(any_pair_around(any_block(depth - 1)))
       3 => code.append(counted_loop(u8(4 + depth), any_block(depth - 1)))
       else => code.push(any_instruction(false, any_word()))
     }

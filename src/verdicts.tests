@@ -1,8 +1,4 @@
-import ./instructions { Opcode }
-
-fn branch(opcode: Opcode, distance: Int) -> Instruction {
-  Instruction { opcode, a: 1, constant: u32.wrap(distance) }
-}
+import ./samples { branch }
 
 const increment = Instruction { opcode: :addi, a: 15, constant: 1 }
 const scratch = Scratch { registers: 0x8001, first_word: 10, word_count: 2 }
