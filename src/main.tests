@@ -17,9 +17,62 @@ const pair_bytes: [u8] = [
   0x21, 2, 0, 0, 0xfe, 0xff, 0xff, 0xff,
 ]
 
+const sort_source = """
+  # Puts the smaller of r1 and r2 in r1.
+  # It can't always be clean.
+         scratch r3
+
+  if:    bge r2, r1, endif
+         swap r1, r2
+         xori r3, 1
+  endif: bz r3, if
+  """
+
+const memory_source = "scratch m4..m5\nadd r1, r9\nswap r10, r2\nexch r2, [r1]\n"
+
+const fibonacci_source = """
+  scratch r4
+  xori r3, 1
+  loop:
+    bnz r4, repeat
+    add r2, r3
+    swap r2, r3
+    addi r4, 1
+  repeat: bne r4, r1, loop
+  sub r4, r1
+  """
+
+const examples = embed "../examples/"
+
+fn write_assembled(name: Str, source: Str) {
+  write_file(name, programs.encode(assembler.assemble(source)))
+}
+
+// Plays the scene on a machine that has one program, called p.
 fn with_tool(scene: fn()) {
   scenarios.run(main, autostart: false, () => {
     write_file("p", concat([header, pair_bytes]))
+    scene()
+  })
+}
+
+// This machine also has the three sources above.
+fn with_sources(scene: fn()) {
+  with_tool(() => {
+    write_file("sort.asm", sort_source)
+    write_file("mem.asm", memory_source)
+    write_file("fib.asm", fibonacci_source)
+    scene()
+  })
+}
+
+// This one also has the bytes of each program in examples/, under its name without the .asm.
+fn with_examples(scene: fn()) {
+  with_tool(() => {
+    for (name, source) in examples {
+      write_assembled(name.trim_suffix(".asm"), source.utf8_lossy())
+    }
+
     scene()
   })
 }
@@ -30,6 +83,20 @@ fn printed(exit_code: Int, lines: [Str]) -> CommandResult {
 
 fn refused(message: Str) -> CommandResult {
   CommandResult { exit_code: 2, stderr: "ebb: {message}\n" }
+}
+
+// The rest of each line that a run printed with this prefix.
+fn lines_after(prefix: Str, run: CommandResult) -> List<Text> {
+  run.stdout.lines().filter_map(line => line.strip_prefix(prefix).map(rest => "{rest}"))
+}
+
+fn state_in(run: CommandResult) -> Str { run.stdout.cut('#').0 }
+
+// The state that a clean run ends in, on one line and without its position.
+fn results(arguments: Str) -> Text {
+  run = run_command(arguments)
+  expect run.exit_code == 0 and run.stdout.ends_with("# clean\n")
+  run.stdout.cut_text("\npc=").0.replace("\n", " ")
 }
 
 test "a clean run, in each direction" with scenarios {
@@ -130,7 +197,7 @@ test "an if that changes its own condition goes round again, unless it tests a c
 test "every fault is named, however many there are" with scenarios {
   with_tool(() => {
     source = "scratch r0, r7, r15, m0..m65535\nbnz r1, -1\nbnz r1, +1\nbnz r1, +9\nbra +0"
-    write_file("p", programs.encode(assembler.assemble(source)))
+    write_assembled("p", source)
     expect run_command("forward p r0=1 r7=2 r8=3 r15=4 m0=5 m9=6 m65535=-1") == printed(1, [
       "r0=1\nr1=0\nr7=2\nr8=3\nr15=4\nm0=5\nm9=6\nm65535=4294967295\npc=4 jump=0 idle=0",
       "# ran 4 steps forward, and reached the end",
@@ -158,11 +225,6 @@ test "a branch without a partner isn't clean even while the run is paused" with 
       "# not clean",
     ])
   })
-}
-
-// The rest of each line that a run printed with this prefix.
-fn lines_after(prefix: Str, run: CommandResult) -> List<Text> {
-  run.stdout.lines().filter_map(line => line.strip_prefix(prefix).map(rest => "{rest}"))
 }
 
 test "a report and its exit code agree with the model" (scratch_registers: u16) with scenarios {
@@ -196,8 +258,6 @@ test "a report and its exit code agree with the model" (scratch_registers: u16) 
     expect run.exit_code == if has_faults { 1 } else { 0 }
   })
 }
-
-fn state_in(run: CommandResult) -> Str { run.stdout.cut('#').0 }
 
 test "one command undoes another, from only what it printed" (
   direction: Direction,
@@ -268,17 +328,6 @@ test "assemble prints a program's bytes, or the first mistake" with scenarios {
   })
 }
 
-const sort_source = """
-  # Puts the smaller of r1 and r2 in r1.
-  # It can't always be clean.
-         scratch r3
-
-  if:    bge r2, r1, endif
-         swap r1, r2
-         xori r3, 1
-  endif: bz r3, if
-  """
-
 test "a source's instructions are described with their lines" with scenarios {
   with_tool(() => {
     write_file("sort.asm", sort_source)
@@ -300,7 +349,7 @@ test "a source runs as its assembled bytes would" (direction: Direction, steps: 
     code = samples.any_code()
     source = "scratch r1, m0..m3\n" + code.map(instruction => instruction.text()).join("\n")
     write_file("p.asm", source)
-    write_file("p", programs.encode(assembler.assemble(source)))
+    write_assembled("p", source)
     options = "-n {steps} r1={samples.any_word()} m1={samples.any_word()}"
 
     var expected = run_command("{direction.name} p {options}")
@@ -342,29 +391,6 @@ test "only a name that ends in .asm is a source" with scenarios {
     name = each("p.asm.ebb", "pasm", "p.ASM")
     write_file(name, concat([header, pair_bytes]))
     expect run_command("forward {name}") == run_command("forward p")
-  })
-}
-
-const memory_source = "scratch m4..m5\nadd r1, r9\nswap r10, r2\nexch r2, [r1]\n"
-
-const fibonacci_source = """
-  scratch r4
-  xori r3, 1
-  loop:
-    bnz r4, repeat
-    add r2, r3
-    swap r2, r3
-    addi r4, 1
-  repeat: bne r4, r1, loop
-  sub r4, r1
-  """
-
-fn with_sources(scene: fn()) {
-  with_tool(() => {
-    write_file("sort.asm", sort_source)
-    write_file("mem.asm", memory_source)
-    write_file("fib.asm", fibonacci_source)
-    scene()
   })
 }
 
@@ -448,10 +474,7 @@ test "repeating a command on its output goes on to the next break" with scenario
 
 test "a run that stops at a break is judged as ever" with scenarios {
   with_sources(() => {
-    write_file(
-      "three.ebb",
-      programs.encode(assembler.assemble("addi r1, 2\nxor r2, r1\naddi r1, 3")),
-    )
+    write_assembled("three.ebb", "addi r1, 2\nxor r2, r1\naddi r1, 3")
     expect run_command("backward three.ebb r1=5 r2=2 --trace --break 0") == printed(0, [
       "# step 1: undo 2 (addi r1, 3) r1=5->2",
       "# step 2: undo 1 (xor r2, r1) r2=2->0",
@@ -771,25 +794,6 @@ test "a reader that goes away ends the tool with 141" with scenarios {
     process.close_output()
     expect process.wait_for_exit(1m) == 141
   })
-}
-
-const examples = embed "../examples/"
-
-fn with_examples(scene: fn()) {
-  with_tool(() => {
-    for (name, source) in examples {
-      write_file(name.trim_suffix(".asm"), programs.encode(assembler.assemble(source.utf8_lossy())))
-    }
-
-    scene()
-  })
-}
-
-// The state that a clean run ends in, on one line and without its position.
-fn results(arguments: Str) -> Text {
-  run = run_command(arguments)
-  expect run.exit_code == 0 and run.stdout.ends_with("# clean\n")
-  run.stdout.cut_text("\npc=").0.replace("\n", " ")
 }
 
 test "the examples" with scenarios {
