@@ -1,4 +1,5 @@
-// These tests run the real main on a simulated machine.
+// A scene runs the real main on a simulated machine. This file has the helpers that scenes share,
+// and then the scenes about the command as a whole. The rest are in scenes/, by subject.
 import sim
 import server/scenarios { CommandResult, run_command, start_command, write_file }
 import ./machine { max_steps }
@@ -96,6 +97,21 @@ pub fn results(arguments: Str) -> Text {
   run.stdout.cut_text("\npc=").0.replace("\n", " ")
 }
 
+test "one command undoes another, from only what it printed" (
+  direction: Direction,
+  first: u8,
+  steps: u8,
+) with scenarios {
+  with_tool(() => {
+    program = Program { scratch: programs.Scratch {}, code: samples.any_code() }
+    write_file("p", programs.encode(program))
+    start = run_command("forward p -n {first % 16} r1={samples.any_word()} m1={samples.any_word()}")
+    there = run_command("{direction.name} p -n {steps} -s -", input: start.stdout)
+    back = run_command("{direction.opposite.name} p -n {steps} -s -", input: there.stdout)
+    expect back.stderr == "" and state_in(back) == state_in(start)
+  })
+}
+
 // Idle steps are undone all at once, so these runs meet the limit without taking centuries.
 test "without --steps, a run only pauses after 2^63 - 1 steps" with scenarios {
   with_tool(() => {
@@ -109,21 +125,6 @@ test "without --steps, a run only pauses after 2^63 - 1 steps" with scenarios {
       "# ran 9,223,372,036,854,775,807 steps backward, and paused",
       "# not finished",
     ])
-  })
-}
-
-test "one command undoes another, from only what it printed" (
-  direction: Direction,
-  first: u8,
-  steps: u8,
-) with scenarios {
-  with_tool(() => {
-    program = Program { scratch: programs.Scratch {}, code: samples.any_code() }
-    write_file("p", programs.encode(program))
-    start = run_command("forward p -n {first % 16} r1={samples.any_word()} m1={samples.any_word()}")
-    there = run_command("{direction.name} p -n {steps} -s -", input: start.stdout)
-    back = run_command("{direction.opposite.name} p -n {steps} -s -", input: there.stdout)
-    expect back.stderr == "" and state_in(back) == state_in(start)
   })
 }
 
@@ -161,138 +162,10 @@ test "what's refused prints no state" with scenarios {
   })
 }
 
-test "a multiplication is undone, and its trace shows the constant as it's written" with scenarios {
-  with_tool(() => {
-    write_file(
-      "draw.asm",
-      "# One draw from a random number generator.\nmuli r1, 1664525\naddi r1, 1013904223\n",
-    )
-    there = run_command("forward draw.asm r1=1013904223")
-    expect there == printed(0, [
-      "r1=1196435762\npc=2 jump=0 idle=0",
-      "# ran 2 steps forward, and reached the end",
-      "# clean",
-    ])
-    expect run_command("backward draw.asm --state - --trace", input: there.stdout) == printed(0, [
-      "# step 1: undo 1 (line 3: addi r1, 1013904223) r1=1196435762->182531539",
-      "# step 2: undo 0 (line 2: muli r1, 1664525) r1=182531539->1013904223",
-      "r1=1013904223\npc=0 jump=0 idle=0",
-      "# ran 2 steps backward, and reached the start",
-      "# clean",
-    ])
-  })
-}
-
-const power_source = """
-  scratch r4
-  xori r2, 1
-  loop: bnz r4, repeat
-    muli r2, 3
-    addi r4, 1
-  repeat: bne r4, r1, loop
-  sub r4, r1
-  """
-
-test "a multiplication in a loop wraps, and can be watched" with scenarios {
-  with_tool(() => {
-    write_file("power.asm", power_source)
-    expect run_command("forward power.asm r1=21") == printed(0, [
-      "r1=21\nr2=1870418611\nr4=0\npc=6 jump=0 idle=0",
-      "# ran 86 steps forward, and reached the end",
-      "# clean",
-    ])
-    expect run_command("backward power.asm r1=4 r2=81 --watch r2") == printed(0, [
-      "r1=4\nr2=27\nr4=3\npc=2 jump=0 idle=0",
-      "# ran 4 steps backward, and paused",
-      "# watched r2=81->27 at 2 (line 4: muli r2, 3)",
-      "# not finished",
-    ])
-  })
-}
-
-test "muli takes any form of constant, and its register is shown even at 0" with scenarios {
-  with_tool(() => {
-    write_file("forms.asm", "muli r1, -1\nmuli r2, 0x01000193\nmuli r3, 1\nmuli r15, 7\n")
-    expect run_command("forward forms.asm r1=5 r2=0x811c9dc5 r3=9 --trace --watch r3 --watch r15")
-      == printed(0, [
-        "# step 1: 0 (line 1: muli r1, 4294967295) r1=5->4294967291",
-        "# step 2: 1 (line 2: muli r2, 16777619) r2=2166136261->84696351",
-        "# step 3: 2 (line 3: muli r3, 1)",
-        "# step 4: 3 (line 4: muli r15, 7)",
-        "r1=4294967291\nr2=84696351\nr3=9\nr15=0\npc=4 jump=0 idle=0",
-        "# ran 4 steps forward, and reached the end",
-        "# clean",
-      ])
-  })
-}
-
-test "muli is assembled to bytes, and runs from them" with scenarios {
-  with_tool(() => {
-    bytes = concat(["EBB1", [0; 8], [0x16, 2, 0, 0, 5, 0, 0, 0], [0x11, 2, 0, 0, 1, 0, 0, 0]])
-    write_file("five.asm", "muli r2, 5\naddi r2, 1\n")
-    write_file("five.ebb", bytes)
-    assembled = run_command("assemble five.asm")
-    expect assembled.exit_code == 0 and assembled.stdout.bytes == bytes
-    expect run_command("forward five.ebb r2=8 --trace") == printed(0, [
-      "# step 1: 0 (muli r2, 5) r2=8->40",
-      "# step 2: 1 (addi r2, 1) r2=40->41",
-      "r2=41\npc=2 jump=0 idle=0",
-      "# ran 2 steps forward, and reached the end",
-      "# clean",
-    ])
-  })
-}
-
-test "muli by a register or an even constant is refused before anything runs" with scenarios {
-  with_tool(() => {
-    command = each("forward", "forward --trace", "backward", "assemble")
-    write_file("wrong.asm", "muli r1, 3\nmuli r1, r2\n")
-    expect run_command("{command} wrong.asm")
-      == refused("wrong.asm: line 2: expected a 32-bit number, but found 'r2'")
-    write_file("even.asm", "muli r1, 3\nmuli r1, 10\n")
-    expect run_command("{command} even.asm") == refused(
-      "even.asm: line 2: muli r1, 10 would destroy information, since its constant is even"
-    )
-  })
-}
-
 test "a reader that goes away ends the tool with 141" with scenarios {
   with_tool(() => {
     process = start_command(each("forward p", "forward p --trace"))
     process.close_output()
     expect process.wait_for_exit(1m) == 141
-  })
-}
-
-test "the examples" with scenarios {
-  with_examples(() => {
-    expect results("forward fibonacci r1=0") == "r1=0 r2=0 r3=1 r4=0"
-    expect results("forward fibonacci r1=10") == "r1=10 r2=55 r3=89 r4=0"
-    expect results("backward fibonacci r1=10 r2=55 r3=89") == "r1=10 r2=0 r3=0 r4=0"
-    expect results("forward totals r1=3 m0=1 m1=2 m2=3") == "r1=3 r2=0 r3=0 r4=0 m0=1 m1=3 m2=6"
-    expect results("backward totals r1=3 m0=1 m1=4 m2=9") == "r1=3 r2=0 r3=0 r4=0 m0=1 m1=3 m2=5"
-    expect results("forward sort r1=3 r2=5") == "r1=3 r2=5 r3=0"
-    expect run_command("forward sort r1=5 r2=3").stdout.ends_with("cleared: r3=1\n# not clean\n")
-  })
-}
-
-// These are the draws from a seed of 0 that Numerical Recipes lists for this generator.
-test "the generator makes its published draws, and runs back to its seed" with scenarios {
-  draws = [0, 0x3c6e_f35f, 0x4750_2932, 0xd1cc_f6e9, 0xaaf9_5334, 0x6252_e503]
-  (first, count) = (each(0, 2), each(0, 1, 3))
-  (seed, last) = ("r1={draws[first]} r2={count} r3=0", "r1={draws[first + count]} r2={count} r3=0")
-  with_examples(() => {
-    expect results("forward random {seed}") == last
-    expect results("backward random {last}") == seed
-  })
-}
-
-test "the cipher agrees with its published test vector" with scenarios {
-  key = "r3={0x0302_0100} r4={0x0b0a_0908} r5={0x1312_1110} r6={0x1b1a_1918} r7=0 r8=0"
-  plain = "r1={0x3b72_6574} r2={0x7475_432d} {key}"
-  secret = "r1={0x8c6f_a548} r2={0x454e_028b} {key}"
-  with_examples(() => {
-    expect results("forward speck {plain}") == secret
-    expect results("backward speck {secret}") == plain
   })
 }
