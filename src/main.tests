@@ -128,6 +128,14 @@ test "without --steps, a run only pauses after 2^63 - 1 steps" with scenarios {
   })
 }
 
+test "a run that would take idle past 2^63 - 1 is refused" with scenarios {
+  with_tool(() => {
+    write_file("add.asm", "add r2, r1\n")
+    expect run_command("forward add.asm pc=1 idle=1 --steps 9223372036854775807")
+      == refused("idle can't count more than 9223372036854775807 steps")
+  })
+}
+
 test "--steps takes a count as a report prints it" with scenarios {
   with_tool(() => {
     there = run_command("forward p r3=7 -n 1504")

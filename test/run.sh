@@ -44,6 +44,10 @@ expect_text out '# step 3: 2 (line 3: addi r2, 1) r2=0->1'
 if [ -w /dev/full ]; then
   expect_exit 3 sh -c '"$PROGRAM" forward add.ebb > /dev/full'
   expect_exit 3 sh -c '"$PROGRAM" forward endless.asm --trace > /dev/full'
+
+  # This run isn't clean, but losing its report matters more.
+  expect_exit 3 sh -c '"$PROGRAM" forward add.ebb r1=5 > /dev/full'
+  expect_text err 'the output is incomplete'
 fi
 
 expect_exit 0 "$PROGRAM" --help

@@ -86,12 +86,18 @@ test "muli is assembled to bytes, and runs from them" with scenarios {
 
 test "muli by a register or an even constant is refused before anything runs" with scenarios {
   with_tool(() => {
-    command = each("forward", "forward --trace", "backward", "assemble")
+    (command, inputs) = each(
+      ("forward", ""),
+      ("forward", "r1=1"),
+      ("forward --trace", ""),
+      ("backward", ""),
+      ("assemble", ""),
+    )
     write_file("wrong.asm", "muli r1, 3\nmuli r1, r2\n")
-    expect run_command("{command} wrong.asm")
+    expect run_command("{command} wrong.asm {inputs}")
       == refused("wrong.asm: line 2: expected a 32-bit number, but found 'r2'")
-    write_file("even.asm", "muli r1, 3\nmuli r1, 10\n")
-    expect run_command("{command} even.asm") == refused(
+    write_file("even.asm", "{each("muli r1, 3", "addi r1, 1")}\nmuli r1, 10\n")
+    expect run_command("{command} even.asm {inputs}") == refused(
       "even.asm: line 2: muli r1, 10 would destroy information, since its constant is even"
     )
   })

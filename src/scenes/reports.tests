@@ -70,6 +70,30 @@ test "mismatched pairs are named" with scenarios {
   })
 }
 
+test "a run can undo idle steps, get stuck and then idle the other way" with scenarios {
+  with_tool(() => {
+    write_file("pair.asm", "if: bz r1, endif\naddi r3, 1\nendif: bz r2, if\n")
+    expect run_command("backward pair.asm r1=1 idle=2 --steps 7") == printed(1, [
+      "r1=1\nr2=0\nr3=0\npc=2 jump=2 idle=-4",
+      "# ran 7 steps backward, and got stuck",
+      "# mismatched pair: 2 (line 3: bz r2, -2) needs a jump from 0 (line 1: bz r1, +2), which didn't make one",
+      "# not clean",
+    ])
+  })
+}
+
+test "an instruction that isn't a branch is no partner" with scenarios {
+  with_tool(() => {
+    write_file("lone.asm", "bnz r1, +1\naddi r2, 1\n")
+    expect run_command("forward lone.asm") == printed(1, [
+      "r1=0\nr2=1\npc=2 jump=0 idle=0",
+      "# ran 2 steps forward, and reached the end",
+      "# mismatched pair: 0 (line 1: bnz r1, +1) points to 1 (line 2: addi r2, 1), which doesn't point back",
+      "# not clean",
+    ])
+  })
+}
+
 test "a branch without a partner isn't clean even while the run is paused" with scenarios {
   with_tool(() => {
     write_file("p", concat([header, pair_bytes[..16]]))

@@ -71,6 +71,14 @@ test "a source is refused as assemble refuses it" with scenarios {
   })
 }
 
+test "a label that's defined twice is blamed on its second line" with scenarios {
+  with_tool(() => {
+    write_file("again.asm", "top: bz r1, end\ntop: addi r2, 1\nend: bz r1, top\n")
+    expect run_command("assemble again.asm")
+      == refused("again.asm: line 2: the label top is defined twice")
+  })
+}
+
 test "a second label is blamed on its own line, unless there's an earlier mistake" with scenarios {
   with_tool(() => {
     command = each("forward", "assemble")

@@ -12,6 +12,18 @@ test "inputs override a state file" with scenarios {
   })
 }
 
+test "a finished state needs pc=0 to run forward again" with scenarios {
+  with_tool(() => {
+    write_file("add.asm", "add r2, r1\n")
+    ending = "pc=1 jump=0 idle=0\n# ran 1 step forward, and reached the end\n# clean"
+    finished = "r1=5\nr2=5\n{ending}\n"
+    expect run_command("forward add.asm --state - pc=0", input: finished)
+      == printed(0, ["r1=5\nr2=10", ending])
+    expect run_command("forward add.asm --state -", input: finished)
+      == printed(0, ["r1=5\nr2=5", ending.replace("1 step", "0 steps")])
+  })
+}
+
 test "a name may be repeated in a comment, or on the command line" with scenarios {
   with_tool(() => {
     write_file("fetch.asm", "exch r1, [r2]\n")
@@ -101,5 +113,25 @@ test "comment lines and blank lines change no answer, wherever they stand" (note
     expected = run_command("backward fib.asm -s -", input: output)
     expect expected.stdout.ends_with("# clean\n")
     expect run_command("backward fib.asm -s -", input: state + sim.one_of(fillers)) == expected
+  })
+}
+
+test "CR alone doesn't end a comment in a state" with scenarios {
+  with_tool(() => {
+    write_file("add.asm", "add r2, r1\n")
+    state = "pc=0\n# note\rr1=5\nr2=3\n"
+    expect run_command("forward add.asm --state -", input: state) == printed(0, [
+      "r1=0\nr2=3\npc=1 jump=0 idle=0",
+      "# ran 1 step forward, and reached the end",
+      "# clean",
+    ])
+  })
+}
+
+test "a byte-order mark after a comment line is refused" with scenarios {
+  with_tool(() => {
+    write_file("add.asm", "add r2, r1\n")
+    run = run_command("forward add.asm --state -", input: "# my run\n\u{feff}pc=0\n")
+    expect run.exit_code == 2 and run.stdout == "" and run.stderr.contains("expected NAME=VALUE")
   })
 }
