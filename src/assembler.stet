@@ -71,45 +71,68 @@ pub fn assemble(source: Str) -> Program fails Mistake {
 fn Outline.read_line(edit self, line_number: Int, line: Str) fails Problem {
   from line
 
-  var rest = syntax.without_comment(line).trim()
-  if rest.cut(':') is (label, some(after)) {
-    is_repeated = @labels.has(label)
-    labels = rest.cut_last(':').0
-    @define_labels(labels)
-    if has_several(labels) { fail :second_label }
-    if is_repeated { fail :repeated_label(label) }
-    if not is_label(label) { fail :bad_operand(label, "a label") }
-    rest = after.trim()
+  var text = syntax.without_comment(line).trim()
+
+  // The body begins after the first colon, so any stray one stays in it, and is a mistake there.
+  if text.cut(':') is (_, some(body)) {
+    @read_labels(labels_in(text))
+    text = body.trim()
   }
 
-  name = rest.words().first() else return
-  operands = rest.trim_prefix(name).split(',').map(operand => operand.trim())
-  if name == "scratch" {
-    for operand in operands { declare(edit @scratch, operand) }
-  } else {
-    opcode = Opcode.from_name(name) else fail :unknown_instruction(name)
-    @statements.push(Statement { line_number, opcode, operands })
-  }
+  @read_body(line_number, text)
 }
 
-// Even a label that's badly written, or one too many, is defined, so that a branch to it isn't
-// blamed. An empty one isn't, since that would excuse a branch that has no target.
-fn Outline.define_labels(edit self, labels: Str) {
-  for part in labels.split(':') {
-    label = part.trim()
-    if label != "" { @labels[label] = @statements.size }
+// What comes before each colon, just as it's written. A good line has at most one of these.
+fn labels_in(text: Str) -> List<Str> {
+  var pieces = text.split(':').list()
+  _ = pieces.pop()
+  pieces
+}
+
+fn Outline.read_labels(edit self, labels: [Str]) fails Problem {
+  // They're judged before they're defined, or each would look like a repeat of itself.
+  problem = label_problem(labels, @labels)
+
+  // Even a label that's badly written, or one too many, is defined, so that a branch to it isn't
+  // blamed. An empty one isn't, since that would excuse a branch that has no target.
+  for label in labels {
+    name = label.trim()
+    if name != "" { @labels[name] = @statements.size }
   }
+
+  if problem is some(found) { fail found }
+}
+
+fn label_problem(labels: [Str], earlier: Map<Text, Size>) -> Problem? {
+  first = try labels.first()
+  if has_second_label(labels) { return :second_label }
+  if earlier.has(first) { return :repeated_label(first) }
+  if is_label(first) { none } else { :bad_operand(first, "a label") }
 }
 
 // Only single words count, since the mistake in "top: bra end:" is a stray colon.
-fn has_several(labels: Str) -> Bool {
-  labels.has(':') and labels.split(':').filter(part => part.words().count() == 1).size > 1
+fn has_second_label(labels: [Str]) -> Bool {
+  labels.size > 1 and labels.count(label => label.words().count() == 1) > 1
 }
 
 fn is_label(text: Str) -> Bool {
   first = text.get(0) else return false
   not first.is_digit()
     and text.bytes.all(byte => byte.is_letter() or byte.is_digit() or byte == '_')
+}
+
+// Reads a declaration of scratch or an instruction, if there is one.
+fn Outline.read_body(edit self, line_number: Int, body: Str) fails Problem {
+  from body
+
+  name = body.words().first() else return
+  operands = body.trim_prefix(name).split(',').map(operand => operand.trim())
+  if name == "scratch" {
+    for operand in operands { declare(edit @scratch, operand) }
+  } else {
+    opcode = Opcode.from_name(name) else fail :unknown_instruction(name)
+    @statements.push(Statement { line_number, opcode, operands })
+  }
 }
 
 fn declare(edit scratch: Scratch, operand: Str) fails Problem {
