@@ -4,9 +4,8 @@ part of states
 
 // The machine after loading this text into it.
 pub spec fn after_loading(machine: Machine, text: [u8]) -> Machine? {
-  inputs = inputs_in(text.line_list())
-  if text.starts_with("\u{feff}") or ends_in_open_input(text, text.line_list()) { return none }
-  if not gives_pc(inputs) or repeats_a_name(inputs) { return none }
+  inputs = inputs_of(text)
+  if ends_in_open_input(text) or not gives_pc(inputs) or repeats_a_name(inputs) { return none }
   assigned_all(machine, inputs)
 }
 
@@ -41,13 +40,16 @@ spec fn inputs_on(line: [u8]) -> List<List<u8>> { line.cut('#').0.word_list() }
 
 spec fn inputs_in(lines: [List<u8>]) -> List<List<u8>> { lines.flat_map(line => inputs_on(line)) }
 
-spec fn lines_of(text: Str) -> List<List<u8>> { text.lines().map(line => line.bytes) }
+// A byte-order mark at the very start isn't part of the first line.
+spec fn lines_of(text: [u8]) -> List<List<u8>> {
+  if text.starts_with("\u{feff}") { text[3..].line_list() } else { text.line_list() }
+}
 
-spec fn inputs_of(text: Str) -> List<List<u8>> { inputs_in(lines_of(text)) }
+spec fn inputs_of(text: [u8]) -> List<List<u8>> { inputs_in(lines_of(text)) }
 
 // Whether the last of the text's lines has an input, and no newline to show that it's all there.
-spec fn ends_in_open_input(text: [u8], lines: [List<u8>]) -> Bool {
-  lines.last() is some(line) and inputs_on(line).size > 0 and not text.ends_with("\n")
+spec fn ends_in_open_input(text: [u8]) -> Bool {
+  lines_of(text).last() is some(line) and inputs_on(line).size > 0 and not text.ends_with("\n")
 }
 
 // Whether the machine has the value that this input gives, so that giving it again changes nothing.
@@ -61,12 +63,13 @@ pub spec fn assigned_all(machine: Machine, inputs: [List<u8>]) -> Machine? {
 }
 
 spec fn assigned(machine: Machine, input: [u8]) -> Machine? {
-  (name, value) = input.cut('=')
-  number = try decimal_in(try value)
-  if name == "pc" { return Machine { ..machine, pc: try Address.of(number) } }
-  if name == "jump" { return Machine { ..machine, jump: try Jump.of(number) } }
-  if name == "idle" { return Machine { ..machine, idle: try Idle.of(number) } }
-  with_cell(machine, try cell_named(name), try u32.of(number))
+  number = try decimal_in(try input.cut('=').1)
+  match try name_in(input) {
+    :cell(cell) => with_cell(machine, cell, try u32.of(number))
+    :pc => Machine { ..machine, pc: try Address.of(number) }
+    :jump => Machine { ..machine, jump: try Jump.of(number) }
+    :idle => Machine { ..machine, idle: try Idle.of(number) }
+  }
 }
 
 spec fn with_cell(machine: Machine, cell: Cell, value: u32) -> Machine {
@@ -74,6 +77,8 @@ spec fn with_cell(machine: Machine, cell: Cell, value: u32) -> Machine {
   changed.storage.set(cell, value)
   changed
 }
+
+proof fn lines_agree(text: Str) { claim text.lines().map(line => line.bytes) == lines_of(text) }
 
 proof fn effect_is_made(previous: Machine, machine: Machine, input: [u8]) {
   require (assigned(previous, input) else machine) == machine

@@ -94,7 +94,7 @@ fn uses_register(instruction: Instruction, number: Int) -> Bool {
 // pass for a state of all zeros. No name may be repeated, or two states would be blended.
 pub fn load(edit machine: Machine, text: Str) fails BadState {
   claim if after_loading(old machine, text) is some(expected) { succeeds and machine == expected }
-  claim (fails :cut_short) == ends_in_open_input(text, lines_of(text))
+  claim (fails :cut_short) == ends_in_open_input(text)
   claim if succeeds {
     every input in inputs_of(text) { is_in_effect(machine, input) }
   }
@@ -133,6 +133,7 @@ fn split_inputs(text: Str) -> List<Str> {
   claim result.map(input => input.bytes) == inputs_of(text)
 
   spec lines = lines_of(text)
+  proof lines_agree(text)
   var inputs = List<Str>()
   for index, line in text.lines() {
     invariant inputs.map(it => it.bytes) == inputs_in(lines[..index])
@@ -150,6 +151,8 @@ fn split_inputs(text: Str) -> List<Str> {
 // A part of an input can look like a whole one, as r1=1 is of r1=12, so only the newline shows that
 // a line is all there.
 fn is_cut_short(text: Str) -> Bool {
+  claim result == ends_in_open_input(text) by { lines_agree(text) }
+
   not text.ends_with("\n") and text.lines().last() is some(line) and has_input(line)
 }
 
