@@ -23,10 +23,6 @@ spec fn name_in(input: [u8]) -> Name? {
   :cell(try cell_named(name))
 }
 
-spec fn is_given(input: [u8], given: [Bool; name_count]) -> Bool {
-  name_in(input) is some(name) and given[name.number()]
-}
-
 spec fn value_of(machine: Machine, name: Name) -> Int {
   match name {
     :cell(cell) => machine.storage.get(cell)
@@ -78,6 +74,35 @@ spec fn with_cell(machine: Machine, cell: Cell, value: u32) -> Machine {
   changed
 }
 
+spec fn is_given(input: [u8], given: [Bool; name_count]) -> Bool {
+  name_in(input) is some(name) and given[name.number()]
+}
+
+// What `load` knows of the inputs that it has read.
+spec fn have_taken_effect(inputs: [List<u8>], machine: Machine, given: [Bool; name_count]) -> Bool {
+  every input in inputs {
+    is_in_effect(machine, input) and (name_in(input) is none or is_given(input, given))
+  }
+}
+
+// What `load` knows of those that are left: if the text should load, they'll finish the job.
+spec fn will_load(
+  inputs: [List<u8>],
+  machine: Machine,
+  given: [Bool; name_count],
+  expected: Machine?,
+) -> Bool {
+  if expected is none { return true }
+  assigned_all(machine, inputs) == expected and every input in inputs { not is_given(input, given) }
+}
+
+// Whether each input that was in effect still is, unless it has this name.
+spec fn keeps_effects(previous: Machine, machine: Machine, name: Name) -> Bool {
+  every input: List<u8> {
+    if is_in_effect(previous, input) and name_in(input) != name { is_in_effect(machine, input) }
+  }
+}
+
 proof fn lines_agree(text: Str) { claim text.lines().map(line => line.bytes) == lines_of(text) }
 
 proof fn effect_is_made(previous: Machine, machine: Machine, input: [u8]) {
@@ -89,4 +114,18 @@ proof fn effect_is_kept(previous: Machine, machine: Machine, input: [u8]) {
   require is_in_effect(previous, input)
   require if name_in(input) is some(name) { value_of(machine, name) == value_of(previous, name) }
   claim is_in_effect(machine, input)
+}
+
+proof fn effects_are_kept(previous: Machine, machine: Machine, name: Name) {
+  require every other: Name {
+    other == name or value_of(machine, other) == value_of(previous, other)
+  }
+
+  claim keeps_effects(previous, machine, name)
+
+  prove every input: List<u8> {
+    if is_in_effect(previous, input) and name_in(input) != name { is_in_effect(machine, input) }
+  } by {
+    effect_is_kept(previous, machine, input)
+  }
 }

@@ -102,28 +102,14 @@ pub fn load(edit machine: Machine, text: Str) fails BadState {
   // This comes first, since a cut can also leave half an input, the wrong name or no pc.
   if is_cut_short(text) { fail :cut_short }
 
-  inputs = split_inputs(text)
-  spec all = inputs_of(text)
   var given = [false; name_count]
-  for index, input in inputs {
-    invariant if after_loading(old machine, text) is some(expected) {
-      assigned_all(machine, all[index..]) == expected
-        and every later in all[index..] { not is_given(later, given) }
-    }
+  for index, input in split_inputs(text) {
+    invariant have_taken_effect(inputs_of(text)[..index], machine, given)
+    invariant will_load(inputs_of(text)[index..], machine, given, after_loading(old machine, text))
 
-    invariant every earlier in all[..index] {
-      is_in_effect(machine, earlier) and (name_in(earlier) is none or is_given(earlier, given))
-    }
-
-    spec previous = machine
     name = assign(edit machine, input)
     if given[name.number()] { fail :given_twice(input, name) }
     given[name.number()] = true
-    prove every earlier in all[..index] { is_in_effect(machine, earlier) } by {
-      effect_is_kept(previous, machine, earlier)
-    }
-
-    proof effect_is_made(previous, machine, input.bytes)
   }
 
   if not given[Name.pc.number()] { fail :no_pc }
@@ -170,6 +156,15 @@ pub fn assign(edit machine: Machine, input: Str) -> ignorable Name fails BadStat
     every other: Name {
       other == result or value_of(machine, other) == value_of(old machine, other)
     }
+  }
+
+  // The input takes effect, and doesn't undo one that has another name.
+  claim if succeeds { is_in_effect(machine, input) } by {
+    effect_is_made(old machine, machine, input.bytes)
+  }
+
+  claim if succeeds { keeps_effects(old machine, machine, result) } by {
+    effects_are_kept(old machine, machine, result)
   }
 
   (spelling, some(value)) = input.cut('=') else fail :unknown_name(input)
