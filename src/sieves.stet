@@ -21,7 +21,8 @@ pub fn Sieve.add(edit self, chunk: [u8]) fails NotText {
     if has_input(line) {
       @kept.add("{line}\n")
     } else if @kept.is_empty() {
-      // No other line may become the first, where a byte-order mark is allowed.
+      // A byte-order mark is skipped on the first line, and refused at the start of any other. If
+      // the first line were dropped, a later one would take its place, so a blank one stands in.
       @kept.add("\n")
     }
   }

@@ -22,7 +22,10 @@ pub Name is Shown {
   }
 }
 
-const name_count = 3 + register_count + memory_size
+// The names are numbered in this order: pc, jump and idle, the registers, and the words of memory.
+const registers_start = 3
+const words_start = registers_start + register_count
+const name_count = words_start + memory_size
 
 // Each name has its own number, so that a table can be used where a Set would be slower.
 fn Name.number(self) -> Int {
@@ -30,8 +33,8 @@ fn Name.number(self) -> Int {
     :pc => 0
     :jump => 1
     :idle => 2
-    :cell(:register(number)) => 3 + number
-    :cell(:word(address)) => 3 + register_count + address
+    :cell(:register(number)) => registers_start + Int(number)
+    :cell(:word(address)) => words_start + Int(address)
   }
 }
 
