@@ -175,8 +175,7 @@ pub fn Machine.advance(
     run_stays_valid((old self).state(), code, direction, result)
   }
 
-  undone = (-direction.sign * @idle).clamp(0, limit)
-  @idle += direction.sign * undone
+  undone = @idle_for(code, direction, limit, may_wait: false)
   proof idling((old self).state(), code, direction, undone)
   if @idle != 0 { return undone }
 
@@ -236,5 +235,5 @@ pub fn Machine.run(edit self, code: [Instruction], direction: Direction, steps: 
   taken = @advance(code, direction, steps)
   proof idling(@state(), code, direction, steps - taken)
   proof runs_add_up((old self).state(), code, direction, taken, steps - taken)
-  @idle += direction.sign * (steps - taken)
+  _ = @idle_for(code, direction, steps - taken, may_wait: true)
 }
