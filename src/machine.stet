@@ -95,7 +95,12 @@ pub inline fn Machine.step(edit self, code: [Instruction], direction: Direction)
 }
 
 // Takes steps until the machine is blocked or has taken `limit` of them, and returns how many.
-fn Machine.execute(edit self, code: [Instruction], direction: Direction, limit: Steps) -> Steps {
+fn Machine.step_until_blocked(
+  edit self,
+  code: [Instruction],
+  direction: Direction,
+  limit: Steps,
+) -> Steps {
   proved require @idle == 0
   claim @idle == 0 and @state() == after((old self).state(), code, direction, result)
   claim result == limit or (result < limit and @is_blocked(code, direction))
@@ -156,34 +161,6 @@ inline fn Machine.sprint(
   limit - left
 }
 
-// Like `execute`, but first it undoes the steps that were spent idling in the other direction.
-pub fn Machine.advance(
-  edit self,
-  code: [Instruction],
-  direction: Direction,
-  limit: Steps,
-) -> Steps {
-  proved require @is_consistent(code)
-  claim never allocates
-  claim never panics
-  claim terminates
-  claim @state() == after((old self).state(), code, direction, result)
-  claim result == limit
-    or (result < limit and @is_blocked(code, direction) and direction.sign * @idle >= 0)
-  claim direction.sign * @idle <= max(direction.sign * old @idle, 0)
-  claim if (old self).is_valid(code) { @is_valid(code) } by {
-    run_stays_valid((old self).state(), code, direction, result)
-  }
-
-  undone = @idle_for(code, direction, limit, may_wait: false)
-  proof idling((old self).state(), code, direction, undone)
-  if @idle != 0 { return undone }
-
-  executed = @execute(code, direction, limit - undone)
-  proof runs_add_up((old self).state(), code, direction, undone, executed)
-  undone + executed
-}
-
 // Takes a whole stretch of idle steps at once, up to the limit, and returns how many. Unless it may
 // wait where it's blocked, it only undoes those that were spent in the other direction.
 pub fn Machine.idle_for(
@@ -217,8 +194,37 @@ pub fn Machine.would_overflow(self, direction: Direction, steps: Steps) -> Bool 
   direction.sign * @idle > max_steps - steps
 }
 
+// Goes as far as it can, up to the limit, and returns how many steps that took. It first undoes any
+// that were spent idling in the other direction, but it never waits where it's blocked.
+pub fn Machine.run_at_most(
+  edit self,
+  code: [Instruction],
+  direction: Direction,
+  limit: Steps,
+) -> Steps {
+  proved require @is_consistent(code)
+  claim never allocates
+  claim never panics
+  claim terminates
+  claim @state() == after((old self).state(), code, direction, result)
+  claim result == limit
+    or (result < limit and @is_blocked(code, direction) and direction.sign * @idle >= 0)
+  claim direction.sign * @idle <= max(direction.sign * old @idle, 0)
+  claim if (old self).is_valid(code) { @is_valid(code) } by {
+    run_stays_valid((old self).state(), code, direction, result)
+  }
+
+  undone = @idle_for(code, direction, limit, may_wait: false)
+  proof idling((old self).state(), code, direction, undone)
+  if @idle != 0 { return undone }
+
+  executed = @step_until_blocked(code, direction, limit - undone)
+  proof runs_add_up((old self).state(), code, direction, undone, executed)
+  undone + executed
+}
+
 // Takes exactly this many steps, and idles for those that are left if it's blocked.
-pub fn Machine.run(edit self, code: [Instruction], direction: Direction, steps: Steps) {
+pub fn Machine.run_exactly(edit self, code: [Instruction], direction: Direction, steps: Steps) {
   proved require @is_consistent(code)
   claim never allocates
   claim never panics
@@ -232,7 +238,7 @@ pub fn Machine.run(edit self, code: [Instruction], direction: Direction, steps: 
 
   if @would_overflow(direction, steps) { fail IdleOverflow {} }
 
-  taken = @advance(code, direction, steps)
+  taken = @run_at_most(code, direction, steps)
   proof idling(@state(), code, direction, steps - taken)
   proof runs_add_up((old self).state(), code, direction, taken, steps - taken)
   _ = @idle_for(code, direction, steps - taken, may_wait: true)

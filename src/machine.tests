@@ -12,25 +12,25 @@ fn Machine.position(self) -> (Int, Int, Int) { (@pc, @jump, @idle) }
 
 test "a branch sets the jump register, and its partner cancels it" {
   var machine = Machine.new(add_if_r1(), :forward)
-  machine.run(add_if_r1(), :forward, 1)
+  machine.run_exactly(add_if_r1(), :forward, 1)
   expect machine.position() == (2, 2, 0)
-  machine.run(add_if_r1(), :forward, 1)
+  machine.run_exactly(add_if_r1(), :forward, 1)
   expect machine.position() == (3, 0, 0) and machine.storage.registers[2] == 0
 }
 
 test "a run from the end computes the inverse" {
   var machine = Machine.new(add_if_r1(), :backward)
   (machine.storage.registers[1], machine.storage.registers[2]) = (1, 12)
-  expect machine.advance(add_if_r1(), :backward, max_steps) == 3
+  expect machine.run_at_most(add_if_r1(), :backward, max_steps) == 3
   expect machine.position() == (0, 0, 0) and machine.storage.registers[2] == 7
 }
 
 test "a jump that isn't cancelled blocks the machine" {
   code = [branch(:bz, 2), count, branch(:bnz, -2)]
   var machine = Machine.new(code, :forward)
-  machine.run(code, :forward, 10)
+  machine.run_exactly(code, :forward, 10)
   expect machine.position() == (2, 2, 9)
-  machine.run(code, :backward, 10)
+  machine.run_exactly(code, :backward, 10)
   expect machine == Machine.new(code, :forward)
 }
 
@@ -38,24 +38,24 @@ test "going backward, so does a jump that can't have been made" {
   code = [branch(:bz, 2), count, branch(:bnz, -2)]
   var machine = Machine.new(code, :backward)
   machine.storage.registers[1] = 1
-  machine.run(code, :backward, 10)
+  machine.run_exactly(code, :backward, 10)
   expect machine.position() == (2, 2, -9)
 }
 
 test "the most steps that there can be are undone" {
   direction = each(Direction.all)
   var machine = Machine.new(add_if_r1(), direction)
-  machine.run(add_if_r1(), direction, max_steps)
+  machine.run_exactly(add_if_r1(), direction, max_steps)
   expect machine.idle == direction.sign * (max_steps - 2)
-  expect machine.run(add_if_r1(), direction, 3) fails IdleOverflow {}
-  machine.run(add_if_r1(), direction.opposite, max_steps)
+  expect machine.run_exactly(add_if_r1(), direction, 3) fails IdleOverflow {}
+  machine.run_exactly(add_if_r1(), direction.opposite, max_steps)
   expect machine == Machine.new(add_if_r1(), direction)
 }
 
 test "an empty program only idles" {
   var machine = Machine.new([], :forward)
-  machine.run([], :forward, 3)
-  machine.run([], :backward, 5)
+  machine.run_exactly([], :forward, 3)
+  machine.run_exactly([], :backward, 5)
   expect machine.position() == (0, 0, -2)
 }
 
@@ -78,7 +78,11 @@ test "in either direction, the machine is where a model that keeps its history w
   for _ in 0..6 {
     last = history.size - 1
     target = if last < 300 { Sim.below(last + 7) - 3 } else { Sim.below(last) }
-    machine.run(code, if target > time { :forward } else { :backward }, (target - time).abs())
+    machine.run_exactly(
+      code,
+      if target > time { :forward } else { :backward },
+      (target - time).abs(),
+    )
     time = target
     expect machine.agrees_with(history[time.clamp(0, last)])
     expect machine.idle == time - time.clamp(0, last)
@@ -94,7 +98,7 @@ test "a run is undone from any state, even one that no run leads to" (
   machine.pc = Sim.below(code.size + 1)
   machine.jump = sim.one_of([0, 0, 0, 2, -2, 3, -3])
   before = copy machine
-  machine.run(code, direction, steps)
-  machine.run(code, direction.opposite, steps)
+  machine.run_exactly(code, direction, steps)
+  machine.run_exactly(code, direction.opposite, steps)
   expect machine == before
 }

@@ -177,8 +177,8 @@ pub fn round_trip_restores(
   claim succeeds and result
 
   var machine = copy start
-  machine.run(code, direction, steps)
+  machine.run_exactly(code, direction, steps)
   proof run_is_undone(start.state(), code, direction, steps)
-  machine.run(code, direction.opposite, steps)
+  machine.run_exactly(code, direction.opposite, steps)
   machine == start
 }

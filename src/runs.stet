@@ -101,10 +101,10 @@ fn take_steps<E>(
   } else if request.has_stops() {
     watching.follow(edit machine, program.code, direction, request.steps, stops, _ => {})
   } else if request.steps is some(count) {
-    machine.run(program.code, direction, count)
+    machine.run_exactly(program.code, direction, count)
     Progress { steps: count }
   } else {
-    Progress { steps: machine.advance(program.code, direction, max_steps) }
+    Progress { steps: machine.run_at_most(program.code, direction, max_steps) }
   }
 
   prove if not request.has_stops() {

@@ -116,7 +116,7 @@ test "a state is accepted just if no name is repeated, and then all its inputs t
 test "any state that a run reaches is accepted" (direction: Direction, steps: u8) {
   sample = samples.any_code()
   var machine = Machine.new(sample, direction)
-  machine.run(sample, direction, steps)
+  machine.run_exactly(sample, direction, steps)
   expect check(machine, sample) succeeds
 }
 

@@ -5,7 +5,7 @@ const scratch = Scratch { registers: 0x8001, first_word: 10, word_count: 2 }
 
 fn verdict_after(code: [Instruction], direction: Direction, steps: Int) -> Verdict {
   var machine = Machine.new(code, direction)
-  machine.run(code, direction, steps)
+  machine.run_exactly(code, direction, steps)
   judge(Program { scratch, code }, machine, direction)
 }
 
