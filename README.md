@@ -174,7 +174,7 @@ They begin at the parsed options, the program and the text of the state. So the 
 
 They end at the bytes that are handed to standard output and the code that `main` returns. If a pipe's reader goes away, as with `| head`, the runtime ends the tool with 141 instead. The proofs trust Stet's compiler and libraries.
 
-The claims state this page again in Stet, and it's for a reader to see that they agree with it: [src/format.stet](src/format.stet) has a program's bytes, [src/effects.stet](src/effects.stet) the instructions, [src/reversibility.stet](src/reversibility.stet) a step, [src/stopping.stet](src/stopping.stet) stops and traces, [src/reading.stet](src/reading.stet) a state's text, and [src/promises.stet](src/promises.stet) a whole run. No rule above is left to a check at run time.
+The claims state this page again in Stet, and it's for a reader to see that they agree with it: [src/format.stet](src/format.stet) has a program's bytes, [src/effects.stet](src/effects.stet) the instructions, [src/reversibility.stet](src/reversibility.stet) a step, [src/watching_spec.stet](src/watching_spec.stet) stops and traces, [src/state_reading_spec.stet](src/state_reading_spec.stet) a state's text, and [src/promises.stet](src/promises.stet) a whole run. No rule above is left to a check at run time.
 
 ## What's only tested
 - The assembler, with the line numbers and labels that it finds, and the bytes that it writes. Each opcode is compared with bytes that were written out by hand.

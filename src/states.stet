@@ -1,6 +1,6 @@
 // A machine's state as text, such as "r1=5 m100=7 pc=3". Inputs are written the same way, so what
 // one run prints can start the next.
-part printing, reading
+part state_printing_spec, state_reading_spec
 
 import ./instructions { Instruction, register_count }
 import ./texts { is_comment, is_one_line, is_word, joined, lines_split_again, word_splits_off }

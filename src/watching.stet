@@ -1,6 +1,6 @@
 // A run that's taken one step at a time, so that it can be watched. It keeps nothing from one step
 // to the next but the machine. A run that isn't watched has a faster loop, in machine.stet.
-part stopping
+part watching_spec
 
 import ./changes { Step, address_between, is_change, is_record_of }
 import ./instructions { Instruction }
