@@ -118,12 +118,6 @@ fn read_state(file: cli.FileOrDash) -> StateFile {
   StateFile { name: file.text(), text }
 }
 
-fn print(output: [u8]) {
-  claim if succeeds { io.printed() == output }
-
-  io.with_stdout(add => add(output)) catch e { fail lost_output(e) }
-}
-
 fn texts_of(arguments: [cli.AnyText]) -> List<Text> { arguments.map(argument => argument.text()) }
 
 fn run(options: Run, direction: Direction) -> Exit {
@@ -185,7 +179,12 @@ fn run(options: Run, direction: Direction) -> Exit {
 }
 
 fn assemble(file: cli.File) -> Exit {
-  print(programs.encode(read_source(file)))
+  claim if succeeds {
+    last programs.encode returned encoded and io.printed() == encoded
+  }
+
+  bytes = programs.encode(read_source(file))
+  io.with_stdout(add => add(bytes)) catch e { fail lost_output(e) }
   :ok
 }
 

@@ -1,4 +1,5 @@
-// What a run prints: the final state, and then the verdict as comments, which `--state` skips.
+// What a run prints: any trace, and then a report of the final state, the stops that it met and the
+// verdict. All but the state are comments, which `--state` skips.
 part report_lines
 
 import ./changes { Change }

@@ -66,7 +66,8 @@ fn starting_machine(program: Program, request: Request) -> Machine fails Refusal
   machine
 }
 
-fn take_steps<E>(
+// Only a run that's traced or has stops is followed step by step. Any other gets the fast loop.
+fn run_as_requested<E>(
   edit machine: Machine,
   program: Program,
   request: Request,
@@ -168,7 +169,7 @@ pub fn perform<E>(program: Program, request: Request, print: fn([u8]) fails E) -
   direction = request.direction
   var machine = starting_machine(program, request)
   asked = stops.parse(program, request.breaks, request.watches) catch e { fail Refusal.bad_stop(e) }
-  Progress { steps, met } = take_steps(
+  Progress { steps, met } = run_as_requested(
     edit machine,
     program,
     request,
