@@ -1,22 +1,63 @@
 # ebb
 
-An emulator for a processor that can run backward. Every instruction has an inverse, so it gets back to where it started without keeping any history. It tells you about branch pairs that don't match, and about scratch storage that your program didn't clear.
+ebb is an emulator for a processor that can run backward. It's for students of reversible computing, who need somewhere to try programs that never erase information. Every instruction has an inverse, so a run can get back to where it started without keeping any history.
 
 ## Try it
-Build it with `stet release -o out/ebb`, and put out/ on your PATH.
+Build it with `stet release -o out/ebb`, put out/ on your PATH, and run these commands from the top of the project. Here is a whole program:
 
-    $ ebb assemble examples/fibonacci.asm > fibonacci.ebb
-    $ ebb forward fibonacci.ebb r1=10
-    r1=10
-    r2=55
-    r3=89
+    $ cat examples/multiply.asm
+    # Adds r1 times r2 to r3, for r2 of 1 or more.
+            scratch r4              # counts the passes, and has to end at 0
+
+    loop:   bnz r4, repeat          # taken on every pass but the first
+            add r3, r1
+            addi r4, 1
+    repeat: bne r4, r2, loop        # taken on every pass but the last
+
+            sub r4, r2              # r4 can't be erased, but it's known to equal r2
+
+Run it forward to multiply 6 by 7. Any register that you don't set starts at 0.
+
+    $ ebb forward examples/multiply.asm r1=6 r2=7 > product
+    $ cat product
+    r1=6
+    r2=7
+    r3=42
     r4=0
-    pc=9 jump=0 idle=0
-    # ran 54 steps forward, and reached the end
+    pc=5 jump=0 idle=0
+    # ran 29 steps forward, and reached the end
     # clean
 
-What a run prints is its whole state, so another run can start from it and undo it:
+What a run prints is the processor's whole state, including `pc`, the address of the next instruction. So another run can start from it and undo it:
 
+    $ ebb backward examples/multiply.asm --state product
+    r1=6
+    r2=7
+    r3=0
+    r4=0
+    pc=0 jump=0 idle=0
+    # ran 29 steps backward, and reached the start
+    # clean
+
+Both runs are **clean**, which means that they finished and kept two rules:
+- **Scratch has to end at 0.** Scratch is the storage that a program declares it will only borrow, as this one does r4. No instruction can erase a value, so the program has to work it back to 0.
+- **Each branch pair has to match.** A branch pair is two branches that point at each other, such as `loop` and `repeat`. When one jumps, the one that it lands on has to be taken too, which cancels the jump. That's how a backward run can tell where the forward one came from. If it isn't taken, or doesn't point back, the pair is mismatched.
+
+### Run it again, or only partway
+A finished state has its `pc` at the end, so a run forward from it executes nothing. Add `pc=0` to run the program again:
+
+    $ ebb forward examples/multiply.asm --state product pc=0
+    r1=6
+    r2=7
+    r3=84
+    r4=0
+    pc=5 jump=0 idle=0
+    # ran 29 steps forward, and reached the end
+    # clean
+
+You can also assemble a source into a program's bytes, and take any number of steps in either direction:
+
+    $ ebb assemble examples/fibonacci.asm > fibonacci.ebb
     $ ebb forward fibonacci.ebb r1=10 --steps 30 | ebb backward fibonacci.ebb --state - --steps 30
     r1=10
     r2=0
@@ -26,7 +67,8 @@ What a run prints is its whole state, so another run can start from it and undo 
     # ran 30 steps backward, and reached the start
     # clean
 
-Sorting has to keep a record of the order that it erases, and trusts that record to start at 0:
+### A run that isn't clean
+[examples/sort.asm](examples/sort.asm) sorts two registers. It has to keep a record of their old order in its scratch, r3, and trusts that to start at 0. If it doesn't, the run can break both rules:
 
     $ ebb assemble examples/sort.asm > sort.ebb
     $ ebb forward sort.ebb r1=3 r2=5 r3=1
@@ -42,7 +84,7 @@ Sorting has to keep a record of the order that it erases, and trusts that record
 examples/ also has running totals in memory, a cipher that decrypts when it's run backward, and a random number generator that runs back to its seed.
 
 ## Find what dirtied a scratch cell
-A file whose name ends in `.asm` runs without being assembled first, and then you're told each instruction's line. This run leaves something in r3, so save it:
+A cell is a register or a word of memory. If you run a source, and not its bytes, you're told each instruction's line. This run leaves something in r3, so save it:
 
     $ ebb forward examples/sort.asm r1=5 r2=3 > dirty
     $ tail -n 2 dirty
@@ -135,9 +177,11 @@ In assembly language, `#` begins a comment and `name:` is a label. A line takes 
 - **A program's bytes don't give their length.** A file that's cut short between two instructions runs as a shorter program, and can be called clean.
 - **A state isn't tied to its program,** so you can mend a program and carry on. But another program's state is accepted too if its `pc` fits, and so is one that has lost lines above its `pc`, whose cells are then 0.
 - **A stray piece that repeats no name is taken as part of a state.** If a line such as `m5=9` is appended to a state that has no m5, that can't be told from a hand-written state, and the run can be called clean.
-- **Only LF and CR LF end a line.** In a source that uses CR alone, the first comment swallows all the rest without a warning.
+- **Only LF and CR LF end a line.** CR alone doesn't end one in a source, or in a state either. In a file that uses CR alone, the first comment swallows all the rest without a warning.
 
 ## What's proved
+ebb is written in Stet, whose compiler proves the rules below for every program and input. `stet prove` checks them.
+
 **Undoing a run**
 - Every instruction's inverse restores all the registers and memory.
 - From any state that the command accepts, N steps in one direction and then N in the other restore every bit. The one run that's refused is one that would take `idle` past 2^63 - 1, and the way back never is.
@@ -177,6 +221,7 @@ They end at the bytes that are handed to standard output and the code that `main
 The claims state this page again in Stet, and it's for a reader to see that they agree with it: [src/format.stet](src/format.stet) has a program's bytes, [src/effects.stet](src/effects.stet) the instructions, [src/reversibility.stet](src/reversibility.stet) a step, [src/watching_spec.stet](src/watching_spec.stet) stops and traces, [src/state_reading_spec.stet](src/state_reading_spec.stet) a state's text, and [src/promises.stet](src/promises.stet) a whole run. No rule above is left to a check at run time.
 
 ## What's only tested
+These jobs have tests but no proof. `stet test --scripts` runs the tests.
 - The assembler, with the line numbers and labels that it finds, and the bytes that it writes. Each opcode is compared with bytes that were written out by hand.
 - Reading the command line, including which instruction or cells a PLACE or a CELL names.
 - Reading the file or pipe that `--state` names, and that its comment lines and blank lines change no answer and don't add up in memory.

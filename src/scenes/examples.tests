@@ -4,6 +4,8 @@ import ../main { results, with_examples }
 
 test "the examples" with scenarios {
   with_examples(() => {
+    expect results("forward multiply r1=6 r2=7") == "r1=6 r2=7 r3=42 r4=0"
+    expect results("backward multiply r1=6 r2=7 r3=42") == "r1=6 r2=7 r3=0 r4=0"
     expect results("forward fibonacci r1=0") == "r1=0 r2=0 r3=1 r4=0"
     expect results("forward fibonacci r1=10") == "r1=10 r2=55 r3=89 r4=0"
     expect results("backward fibonacci r1=10 r2=55 r3=89") == "r1=10 r2=0 r3=0 r4=0"
