@@ -110,22 +110,10 @@ proof fn effect_is_made(previous: Machine, machine: Machine, input: [u8]) {
   claim is_in_effect(machine, input)
 }
 
-proof fn effect_is_kept(previous: Machine, machine: Machine, input: [u8]) {
-  require is_in_effect(previous, input)
-  require if name_in(input) is some(name) { value_of(machine, name) == value_of(previous, name) }
-  claim is_in_effect(machine, input)
-}
-
 proof fn effects_are_kept(previous: Machine, machine: Machine, name: Name) {
   require every other: Name {
     other == name or value_of(machine, other) == value_of(previous, other)
   }
 
   claim keeps_effects(previous, machine, name)
-
-  prove every input: List<u8> {
-    if is_in_effect(previous, input) and name_in(input) != name { is_in_effect(machine, input) }
-  } by {
-    effect_is_kept(previous, machine, input)
-  }
 }

@@ -140,7 +140,7 @@ fn split_inputs(text: Str) -> List<Str> {
 // A part of an input can look like a whole one, as r1=1 is of r1=12, so only the newline shows that
 // a line is all there.
 fn is_cut_short(text: Str) -> Bool {
-  claim result == ends_in_open_input(text) by { lines_agree(text) }
+  claim result == ends_in_open_input(text)
 
   not text.ends_with("\n") and text.lines().last() is some(line) and has_input(line)
 }
